@@ -1,0 +1,22 @@
+# Notes
+
+## Open questions
+- **Can "every label change" be found without trying every input?** Only if the formatter never
+  returns to a label that it has left. A stray label between two probes that agree goes unseen, so
+  the tester can widen the probing, up to every input.
+- **What is "misleading precision"?** Taken to be digits that the input doesn't bear out, such as
+  "1.0 MB" for 1,900,000. Needless digits that are right, as in "5.00 B", pass.
+- **Are negative inputs "whole numbers"?** They're allowed, but a sweep starts at 0 unless it's told
+  otherwise.
+
+## Rules that must always hold
+1. A transition that I'm shown is real: its two inputs are adjacent, and my formatter gives them the
+   two different labels that it names.
+2. If my formatter never returns to an earlier label, I'm shown every change. A sweep that stops
+   short never looks like a pass.
+3. If a larger input's label reads as less than a smaller input's, and both were probed, I'm told,
+   whatever lies between them.
+4. A label that can't be read is reported, and never skipped.
+5. No verdict depends on rounding or overflow in the checker: labels and inputs are compared exactly.
+6. "1000 KB", "60 minutes" and "1 hours" are caught, and a formatter that keeps its promises gets no
+   complaint.
