@@ -1,0 +1,41 @@
+// Exact amounts. A label can show more than an Int holds, or more digits than a float does, so
+// these are decimals of any size.
+
+import big { Integer, power }
+
+// The amount digits / 10^places, counted in whatever the formatter's input counts.
+pub data Quantity { digits: Integer, places: Size = 0 }
+
+pub fn Quantity.from_int(amount: Int) -> Quantity { Quantity { digits: Integer.from_int(amount) } }
+
+// Compares amounts, so neither of 1.5 and 1.50 is less than the other, though they aren't `==`.
+pub fn Quantity.is_less_than(self, other: Quantity) -> Bool {
+  claim result == is_less(self, other)
+
+  shifted(@digits, other.places).compare(shifted(other.digits, @places)) < 0
+}
+
+// The order of two fractions, by cross-multiplying.
+pub spec fn is_less(a: Quantity, b: Quantity) -> Bool {
+  a.digits.value() * power(10, b.places) < b.digits.value() * power(10, a.places)
+}
+
+// Returns number * 10^places.
+pub fn shifted(number: Integer, places: Size) -> Integer {
+  claim result.value() == number.value() * power(10, places)
+
+  number.mul(Integer.from_int(10).pow(places))
+}
+
+pub Quantity is Shown {
+  fn text(self) -> Text {
+    sign = if @digits.negative { "-" } else { "" }
+    digits = @digits.magnitude.decimal().pad_start(@places + 1, '0')
+    point = digits.size - @places
+    decimals = digits[point..]
+    last =
+      decimals.bytes.find_last_where(digit => digit != '0') else return "{sign}{digits[..point]}"
+
+    "{sign}{digits[..point]}.{decimals[..last + 1]}"
+  }
+}
