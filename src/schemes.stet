@@ -1,0 +1,90 @@
+// The tester's table, which says how a formatter's labels are meant to be written.
+
+import ./units { Form, Unit }
+
+pub data Scheme {
+  units: List<Unit>,  // From the smallest to the largest.
+  decimal_mark: Text = ".",
+  group_mark: Text = ",",  // Between thousands. A label may leave it out.
+  separators: List<Text> = ["", " ", ", ", " and ", ", and "],  // Between "1h" and "30m".
+}
+
+pub type BadScheme =
+  | no_units
+  | out_of_order(Int)  // The size of a unit that isn't larger than the one before it.
+  | no_words(Int)      // The size of the unit.
+  | shared_word(Text)
+  | has_digit(Text)
+  | unclear_marks
+
+pub BadScheme is Shown {
+  fn text(self) -> Text {
+    match self {
+      :no_units => "the scheme has no units"
+      :out_of_order(size) => "the unit of size {size} isn't larger than the one before it"
+      :no_words(size) => "the unit of size {size} has no words"
+      :shared_word(word) => "two units have the word \"{word}\""
+      :has_digit(text) => "\"{text}\" has a digit, which would be read as part of a number"
+      :unclear_marks => "the decimal mark and the group mark must differ, and can't be empty"
+    }
+  }
+}
+
+// Fails if the scheme leaves it unclear what a label means, or which unit comes next.
+pub fn Scheme.validate(self) fails BadScheme {
+  if @units.is_empty() { fail :no_units }
+  if @decimal_mark.is_empty() or @group_mark.is_empty() or @decimal_mark == @group_mark {
+    fail :unclear_marks
+  }
+
+  refuse_digits(@decimal_mark)
+  refuse_digits(@group_mark)
+  for separator in @separators { refuse_digits(separator) }
+  for at, unit in @units {
+    if at > 0 and unit.size <= @units[at - 1].size { fail :out_of_order(unit.size) }
+    if unit.forms.is_empty() { fail :no_words(unit.size) }
+    for form in unit.forms {
+      refuse_digits(form.word)
+      if @units[..at].any(smaller => smaller.has_word(form.word)) { fail :shared_word(form.word) }
+    }
+  }
+}
+
+fn refuse_digits(text: Str) fails BadScheme {
+  if text.bytes.any(byte => byte.is_digit()) { fail :has_digit(text) }
+}
+
+// Bytes in powers of 1000: B, KB or kB, MB, GB, TB, PB and EB.
+pub fn Scheme.decimal_bytes() -> Scheme {
+  var scheme = Scheme.powers(1000, ["B", "KB", "MB", "GB", "TB", "PB", "EB"])
+  scheme.units[1].forms.push(Form { word: "kB" })
+  scheme
+}
+
+// Bytes in powers of 1024: B, KiB, MiB, GiB, TiB, PiB and EiB.
+pub fn Scheme.binary_bytes() -> Scheme {
+  Scheme.powers(1024, ["B", "KiB", "MiB", "GiB", "TiB", "PiB", "EiB"])
+}
+
+// Counts such as 999, 1.2K, 34M, 5B and 6T.
+pub fn Scheme.counts() -> Scheme { Scheme.powers(1000, ["", "K", "M", "B", "T"]) }
+
+// Seconds, minutes, hours and days in English words, for an input in seconds.
+pub fn Scheme.durations() -> Scheme {
+  Scheme {
+    units: [
+      Unit.noun("second", "seconds", 1),
+      Unit.noun("minute", "minutes", 60),
+      Unit.noun("hour", "hours", 3600),
+      Unit.noun("day", "days", 86_400),
+    ],
+  }
+}
+
+// Symbols for 1, base, base squared and so on. The largest has to fit in an Int.
+pub fn Scheme.powers(base: Int, symbols: [Str]) -> Scheme {
+  require base >= 2
+  require symbols.is_empty() or base.checked_pow(symbols.size - 1) is not none
+
+  Scheme { units: List.filled_by(symbols.size, at => Unit.symbol(symbols[at], base.pow(at))) }
+}
