@@ -1,0 +1,124 @@
+// Reads a label back into the exact quantity that it shows. Reading doesn't judge, so "1 hours" and
+// "1000 KB" both read.
+
+import big { Integer }
+import ./quantity { Quantity, shifted }
+import ./schemes { Scheme }
+import ./units { Numeral }
+
+// One number and its unit. "1h 30m" has two parts.
+pub data Part {
+  numeral: Numeral,
+  word: Text,
+  rank: Size,  // The unit's position in the scheme.
+}
+
+// The parts go from larger units to smaller, and only the last has decimals.
+pub data Reading { quantity: Quantity, parts: List<Part> } where parts.size > 0
+
+pub type Unreadable =
+  | no_number
+  | bad_grouping
+  | unknown_word(Text)
+  | units_out_of_order
+  | decimals_before_last_unit
+
+pub Unreadable is Shown {
+  fn text(self) -> Text {
+    match self {
+      :no_number => "it doesn't start with a number"
+      :bad_grouping => "its digits aren't grouped in threes"
+      :unknown_word(word) => "no unit is called \"{word}\""
+      :units_out_of_order => "its units don't go from larger to smaller"
+      :decimals_before_last_unit => "it has decimals before its last unit"
+    }
+  }
+}
+
+// Formatters that follow a locale use a true minus sign and no-break spaces.
+const minus_signs: List<Text> = ["-", "\u{2212}"]
+const spaces: List<Text> = [" ", "\u{a0}", "\u{202f}"]
+
+pub fn read_label(scheme: Scheme, label: Str) -> Reading fails Unreadable {
+  unsigned = without_prefix(label, minus_signs)
+  parts = read_parts(scheme, unsigned)
+  var quantity = total(scheme, parts)
+  if unsigned.size < label.size { quantity.digits = quantity.digits.neg() }
+  Reading { quantity, parts }
+}
+
+// The number times its unit's size, whatever the label's sign.
+pub fn Part.amount(self, scheme: Scheme) -> Quantity {
+  digits = @numeral.whole + @numeral.decimals
+  number = Integer.parse_decimal(digits, digits.size) else panic("a numeral is made of digits")
+  Quantity { digits: number.mul_int(scheme.units[@rank].size), places: @numeral.decimals.size }
+}
+
+fn total(scheme: Scheme, parts: [Part]) -> Quantity fails Unreadable {
+  var sum = Quantity.from_int(0)
+  for at, part in parts {
+    // Otherwise "1 500" would read as 501, and "1.5h 30m" as two hours.
+    if at > 0 and part.rank >= parts[at - 1].rank { fail :units_out_of_order }
+    if sum.places > 0 { fail :decimals_before_last_unit }
+    amount = part.amount(scheme)
+    sum = Quantity { ..amount, digits: shifted(sum.digits, amount.places).add(amount.digits) }
+  }
+
+  sum
+}
+
+fn read_parts(scheme: Scheme, text: Str) -> List<Part> fails Unreadable {
+  var parts = List<Part>(), rest = text
+  loop {
+    (numeral, after) = read_numeral(scheme, rest)
+    end = after.find_in(digit_set) else after.size
+    tail = without_prefix(after[..end], spaces)
+    rest = after[end..]
+    if rest.is_empty() { return parts + [named_part(scheme, numeral, tail, [""])] }
+    parts.push(named_part(scheme, numeral, tail, scheme.separators))
+  }
+}
+
+// The tail is all that lies between this number and the next: a word, and then one of the endings.
+fn named_part(scheme: Scheme, numeral: Numeral, tail: Str, endings: [Text]) -> Part
+    fails Unreadable {
+  for ending in endings {
+    word = tail.strip_suffix(ending) else continue
+    rank = scheme.units.find_where(unit => unit.has_word(word)) else continue
+    return Part { numeral, word, rank }
+  }
+
+  fail :unknown_word(tail)
+}
+
+// Returns the number at the start of the text, and what follows it.
+fn read_numeral(scheme: Scheme, text: Str) -> (Numeral, Str) fails Unreadable {
+  (first_group, after) = digits_after("", text) else fail :no_number
+  var numeral = Numeral { whole: first_group }, rest = after
+  while digits_after(scheme.group_mark, rest) is some((group, after_group)) {
+    // Otherwise "1,5 KB", with the wrong decimal mark, would read as 15 KB.
+    if first_group.size > 3 or group.size != 3 { fail :bad_grouping }
+    numeral.whole += group
+    rest = after_group
+  }
+
+  (decimals, after_decimals) = digits_after(scheme.decimal_mark, rest) else return (numeral, rest)
+  (Numeral { ..numeral, decimals }, after_decimals)
+}
+
+const digit_set = ascii_set("0123456789")
+
+// If the text starts with the mark and some digits, returns those digits and what follows them.
+fn digits_after(mark: Str, text: Str) -> (Str, Str)? {
+  rest = try text.strip_prefix(mark)
+  end = rest.skip(0, digit_set)
+  if end == 0 { none } else { (rest[..end], rest[end..]) }
+}
+
+fn without_prefix(text: Str, prefixes: [Text]) -> Str {
+  for prefix in prefixes {
+    if text.strip_prefix(prefix) is some(rest) { return rest }
+  }
+
+  text
+}

@@ -1,0 +1,48 @@
+fn amount(scheme: Scheme, label: Str) -> Text { "{read_label(scheme, label).quantity}" }
+
+test "a label reads as its number times its unit" {
+  expect amount(Scheme.decimal_bytes(), each("1.5 KB", "1.5kB", "1.50\u{a0}KB")) == "1500"
+  expect amount(Scheme.binary_bytes(), "1.1 KiB") == "1126.4"
+  expect amount(Scheme.counts(), "999") == "999"
+  expect amount(Scheme.counts(), "1,234,567.5K") == "1234567500"
+  expect amount(Scheme.durations(), "1 hours") == "3600"
+}
+
+test "a label may show more than an Int or a float holds" {
+  expect amount(Scheme.binary_bytes(), "16.0 EiB") == "18446744073709551616"
+  long = "1." + "0".repeat(6000) + "1"
+  expect amount(Scheme.counts(), long) == long
+}
+
+test "parts add up, and a sign covers them all" {
+  between = each("", " ", ", ", " and ", ", and ")
+  expect amount(Scheme.durations(), "1 hour{between}1.5 seconds") == "3601.5"
+  expect amount(Scheme.durations(), "{each("-", "\u{2212}")}1 day 1 minute") == "-86460"
+}
+
+test "a scheme chooses its marks" {
+  french = Scheme { ..Scheme.decimal_bytes(), decimal_mark: ",", group_mark: " " }
+  expect amount(french, "1 234,5 kB") == "1234500"
+  expect amount(french, "1.5 kB") fails :unknown_word(".")
+}
+
+test "a label that isn't understood in full is unreadable" {
+  bytes = Scheme.decimal_bytes()
+  expect amount(bytes, each("", "-", "NaN KB", ".5 KB", " 1 KB", "--1 KB")) fails :no_number
+  expect amount(bytes, each("1,5 KB", "1234,567 B", "1,2345 B")) fails :bad_grouping
+  expect amount(bytes, "1 undefined") fails :unknown_word("undefined")
+  expect amount(bytes, "1 KB ") fails :unknown_word("KB ")
+  expect amount(bytes, "1. KB") fails :unknown_word(". KB")
+  expect amount(bytes, "1e+03 KB") fails :unknown_word("e+")
+  expect amount(bytes, each("1", "1 KB 5")) fails :unknown_word("")
+  expect amount(bytes, each("1 KB 1 MB", "1 KB 1 kB")) fails :units_out_of_order
+  expect amount(bytes, "1.5 MB 1 KB") fails :decimals_before_last_unit
+}
+
+type Piece = Int where 0 <= it < 12
+
+test "no text makes the reader panic" (pieces: List<Piece>, ending: Text) {
+  texts = ["0", "1", "234", ",", ".", " ", "-", "K", "M", " and ", "\u{a0}", "é"]
+  label = pieces.map(piece => texts[piece]).join("") + each("", ending)
+  _ = read_label(Scheme.counts(), label) catch _ { return }
+}
