@@ -1,0 +1,53 @@
+// Chooses the inputs that are probed before any bisecting: those around the places where formatters
+// tend to go wrong.
+
+import ./units { Unit }
+
+// Which inputs to sweep, and how hard to look.
+pub data Options {
+  from: Int = 0,
+  to: Int = Int.max_value(),  // This input is included.
+
+  // Every input this close to a landmark is probed. The ends of the range are landmarks, so a
+  // radius of half the range probes all of it.
+  radius: Size = 100,
+  landmarks: List<Int> = [],  // The tester's own, such as the formatter's thresholds.
+
+  // A formatter that shows every digit has as many labels as inputs, so bisecting has to stop.
+  max_transitions: Size = 1_000_000,
+} where from <= to
+
+// Returns the inputs to probe, in rising order, from one end of the range to the other.
+pub fn choose_seeds(units: [Unit], options: Options) -> List<Int> {
+  var seeds: List<Int> = [options.from]
+  for landmark in all_landmarks(units, options).sorted() {
+    add_seeds_around(edit seeds, landmark, options)
+  }
+
+  seeds
+}
+
+// Adds only what's in range and beyond the last seed, since neighborhoods overlap.
+fn add_seeds_around(edit seeds: List<Int>, landmark: i128, options: Options) {
+  first = max(landmark - options.radius, i128(seeds[seeds.size - 1]) + 1)
+  last = min(landmark + options.radius, i128(options.to))
+  if first > last { return }
+  for input in Int(first)..=Int(last) { seeds.push(input) }
+}
+
+fn all_landmarks(units: [Unit], options: Options) -> List<i128> {
+  var sizes: List<i128> = [0]
+
+  // Where a unit takes over, turns plural by rounding or truncating, and gains a digit.
+  for unit in units {
+    size = i128(unit.size)
+    sizes.extend([size / 2, size, size * 3 / 2, size * 2, size * 10, size * 100, size * 1000])
+  }
+
+  // Where a narrow integer overflows, a float loses digits, or code has assumed the wrong base.
+  for exponent in 0..=62 { sizes.push(i128(2.pow(exponent))) }
+  for exponent in 0..=18 { sizes.push(i128(10.pow(exponent))) }
+
+  chosen = options.landmarks + [options.from, options.to]
+  sizes + sizes.map(size => -size) + chosen.map(input => i128(input))
+}
