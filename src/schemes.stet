@@ -3,7 +3,8 @@
 import ./units { Form, Unit }
 
 pub data Scheme {
-  units: List<Unit>,  // From the smallest to the largest.
+  units: List<Unit>,               // From the smallest to the largest.
+  allows_under_one: Bool = false,  // Whether "0.9 MB" is fine, though a smaller unit could say it.
   decimal_mark: Text = ".",
   group_mark: Text = ",",  // Between thousands. A label may leave it out.
   separators: List<Text> = ["", " ", ", ", " and ", ", and "],  // Between "1h" and "30m".

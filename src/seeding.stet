@@ -38,10 +38,11 @@ fn add_seeds_around(edit seeds: List<Int>, landmark: i128, options: Options) {
 fn all_landmarks(units: [Unit], options: Options) -> List<i128> {
   var sizes: List<i128> = [0]
 
-  // Where a unit takes over, turns plural by rounding or truncating, and gains a digit.
+  // Where a unit takes over, turns plural by rounding or truncating, gains a digit and ends.
   for unit in units {
     size = i128(unit.size)
     sizes.extend([size / 2, size, size * 3 / 2, size * 2, size * 10, size * 100, size * 1000])
+    if unit.limit is some(limit) { sizes.push(size * limit) }
   }
 
   // Where a narrow integer overflows, a float loses digits, or code has assumed the wrong base.

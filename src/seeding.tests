@@ -28,3 +28,8 @@ test "seeds rise from one end to the other" (
   expect seeds.first() == options.from and seeds.last() == options.to
   for at in 1..seeds.size { expect seeds[at - 1] < seeds[at] }
 }
+
+test "a unit's limit is a boundary too" {
+  hours = Unit { ..Unit.symbol("h", 3600), limit: 48 }
+  expect choose_seeds([hours], Options { radius: 0 }).has(48 * 3600)
+}

@@ -13,6 +13,10 @@ pub type Positive = Int where it >= 1
 pub data Unit {
   size: Positive,  // The input that makes one of this unit, such as 3600 for an hour.
   forms: List<Form>,
+
+  // The number that this unit must stay under, such as 48 for hours that run to two days. With
+  // none, it must stay under the size of the next unit.
+  limit: Positive? = none,
 }
 
 // A unit whose word never changes, such as "KB". Use "" for a number that stands alone.
