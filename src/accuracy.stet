@@ -1,0 +1,66 @@
+// What a formatter promises about how close a label is to its input, and whether a label keeps
+// that.
+
+import big { Integer }
+import ./quantity { Quantity, shifted }
+
+// How an input is rounded to the last digit that its label shows.
+pub type Rounding =
+  | nearest  // A tie may go either way.
+  | toward_zero
+  | away_from_zero
+  | either_way
+
+// 5% is 5 parts per 100.
+pub data Share { parts: Int, per: Int } where 0 <= parts <= per and per >= 1
+
+pub type Distance = Int where it >= 0
+
+// A label has to keep every promise that isn't none. The inputs that a label is accurate for always
+// form one unbroken range, which is why only the two ends of a run need judging.
+pub data Accuracy {
+  rounding: Rounding? = :nearest,
+
+  // For a formatter that trims zeros. With 2, "1.5 KB" is held to the rounding of "1.50 KB".
+  decimals: u8 = 0,
+  max_error: Distance? = none,
+  max_relative_error: Share? = none,  // As a share of the input.
+}
+
+// Whether the digits shown are a true rounding of the input. The unit is the label's last.
+pub fn Accuracy.allows_digits(self, shown: Quantity, unit_size: Int, input: Int) -> Bool {
+  rounding = @rounding else return true
+
+  // Both of these are scaled so that the last digit, shown or trimmed, stands for one whole unit.
+  error = shifted(scaled_error(shown, input), max(Int(@decimals) - shown.places, 0))
+  step = Integer.from_int(unit_size)
+
+  is_within_step = error.compare(step) < 0
+  growth = shown.digits.abs().compare(scaled_input(shown, input).abs())
+  match rounding {
+    :nearest => error.mul_int(2).compare(step) <= 0
+    :toward_zero => is_within_step and growth <= 0
+    :away_from_zero => is_within_step and growth >= 0
+    :either_way => is_within_step
+  }
+}
+
+// Whether the label is within max_error and max_relative_error of the input.
+pub fn Accuracy.allows_error(self, shown: Quantity, input: Int) -> Bool {
+  error = scaled_error(shown, input)
+  if @max_error is some(most) and error.compare(shifted(Integer.from_int(most), shown.places)) > 0 {
+    return false
+  }
+
+  share = @max_relative_error else return true
+  error.mul_int(share.per).compare(scaled_input(shown, input).abs().mul_int(share.parts)) <= 0
+}
+
+// These two are multiplied by 10^shown.places, as shown.digits is, so nothing is ever divided.
+fn scaled_input(shown: Quantity, input: Int) -> Integer {
+  shifted(Integer.from_int(input), shown.places)
+}
+
+fn scaled_error(shown: Quantity, input: Int) -> Integer {
+  shown.digits.sub(scaled_input(shown, input)).abs()
+}
