@@ -1,9 +1,11 @@
 // The tester's table, which says how a formatter's labels are meant to be written.
 
+import ./accuracy { Accuracy }
 import ./units { Form, Unit }
 
 pub data Scheme {
-  units: List<Unit>,               // From the smallest to the largest.
+  units: List<Unit>,  // From the smallest to the largest.
+  accuracy: Accuracy = Accuracy {},
   allows_under_one: Bool = false,  // Whether "0.9 MB" is fine, though a smaller unit could say it.
   decimal_mark: Text = ".",
   group_mark: Text = ",",  // Between thousands. A label may leave it out.

@@ -1,5 +1,7 @@
 // The rows of a tester's table: how large each unit is, and the words for it.
 
+import ./accuracy { Accuracy }
+
 // A number as a label writes it, less its sign and marks. "1,234.50" has the whole digits "1234"
 // and the decimals "50". Grammar goes by the digits and not the amount, as in "1 hour" but "1.0
 // hours".
@@ -17,6 +19,9 @@ pub data Unit {
   // The number that this unit must stay under, such as 48 for hours that run to two days. With
   // none, it must stay under the size of the next unit.
   limit: Positive? = none,
+
+  // Takes the place of the scheme's accuracy, for labels that start with this unit.
+  accuracy: Accuracy? = none,
 }
 
 // A unit whose word never changes, such as "KB". Use "" for a number that stands alone.

@@ -1,0 +1,48 @@
+import ./accuracy { Accuracy }
+
+fn faults_of(scheme: Scheme, first: Int, last: Int, label: Str) -> List<Fault> {
+  judge(scheme, [Run { first, last, label }]).flat_map(finding => finding.faults)
+}
+
+// Gives the labels to the inputs 0, 1, 2 and so on, with no promise of accuracy.
+fn judge_labels(labels: [Text]) -> List<(Int, List<Fault>)> {
+  scheme = Scheme { ..Scheme.counts(), accuracy: Accuracy { rounding: none } }
+  runs = List.filled_by(labels.size, at => Run { first: at, last: at, label: labels[at] })
+  judge(scheme, runs).map(finding => (finding.run.first, finding.faults))
+}
+
+test "both ends of a run have to be accurate" {
+  expect faults_of(Scheme.counts(), 1450, 1550, "1.5K") == []
+  expect faults_of(Scheme.counts(), 1449, 1550, "1.5K") == [:misleading_precision(1449)]
+  expect faults_of(Scheme.counts(), 1450, 1551, "1.5K") == [:misleading_precision(1551)]
+}
+
+test "a label's first unit chooses the promise, and its last sets the precision" {
+  var scheme = Scheme.durations()
+  scheme.units[2].accuracy = Accuracy { rounding: :toward_zero, max_error: 45 }
+  expect faults_of(scheme, 60, 100, "1 minute") == [:misleading_precision(100)]
+  expect faults_of(scheme, 3660, 3700, "1 hour 1 minute") == []
+  expect faults_of(scheme, 3660, 3719, "1 hour 1 minute") == [:inaccurate(3719)]
+  expect faults_of(scheme, 3660, 3720, "1 hour 1 minute")
+    == [:misleading_precision(3720), :inaccurate(3720)]
+}
+
+test "all of a dip is flagged, even past an unreadable label, but a tie isn't" {
+  step = Fault.backward_step(Probe { input: 0, label: "2K" })
+  expect judge_labels(["2K", "?", "5", "6", "2.0K"])
+    == [(1, [:unreadable(:no_number)]), (2, [step]), (3, [step])]
+}
+
+test "the findings are those of comparing every pair" (amounts: List<u8?>) {
+  var expected = List<Int>()
+  for at, amount in amounts {
+    if amount is some(later) and amounts[..at].all(earlier => (earlier else 0) <= later) {
+      continue
+    }
+
+    expected.push(at)
+  }
+
+  labels = amounts.map(amount => if amount is some(number) { "{number}" } else { "NaN" })
+  expect judge_labels(labels).map(((input, _)) => input) == expected
+}
