@@ -1,0 +1,87 @@
+import printf
+
+// Picks the unit before it rounds, which is the usual way to get "1000 KB".
+fn hasty_size(bytes: Int) -> Text {
+  if bytes < 1000 { return "{bytes} B" }
+  if bytes < 1_000_000 { return "{(bytes + 500) / 1000} KB" }
+  "{(bytes + 500_000) / 1_000_000} MB"
+}
+
+fn hasty_duration(seconds: Int) -> Text {
+  if seconds < 60 { return seconds.with_noun("second", "seconds") }
+  if seconds < 3600 { return ((seconds + 30) / 60).with_noun("minute", "minutes") }
+  "{(seconds + 1800) / 3600} hours"
+}
+
+fn finding(first: Int, last: Int, label: Str, take faults: List<Fault>) -> Finding {
+  Finding { run: Run { first, last, label }, faults }
+}
+
+test "1000 KB is found, with the inputs that produce it" {
+  report = check(Scheme.decimal_bytes(), hasty_size, Options { to: 5_000_000 })
+  expect report.findings == [finding(999_500, 999_999, "1000 KB", [:late_rollover("KB")])]
+  expect report.transitions().size == 2004
+  expect not report.is_clean()
+}
+
+test "60 minutes and 1 hours are found" {
+  expect check(Scheme.durations(), hasty_duration, Options { to: 80_000 }).findings == [
+    finding(3570, 3599, "60 minutes", [:late_rollover("minutes")]),
+    finding(3600, 5399, "1 hours", [:wrong_form("hours")]),
+  ]
+}
+
+test "a size that wraps at 32 bits steps backward" {
+  options = Options { from: (1 << 32) - 1, to: 1 << 32 }
+  report =
+    check(Scheme.decimal_bytes(), bytes => printf.format_size(u32.wrap(bytes), :decimal), options)
+  earlier = Probe { input: (1 << 32) - 1, label: "4.3 GB" }
+  expect report.findings
+    == [finding(1 << 32, 1 << 32, "0 B", [:misleading_precision(1 << 32), :backward_step(earlier)])]
+}
+
+test "a label that's unreadable for a single input at a boundary is found" {
+  report = check(
+    Scheme.decimal_bytes(),
+    bytes => {
+      if bytes == 1_000_000 { "undefined" } else { printf.format_size(bytes, :decimal) }
+    },
+    Options { to: 2_000_000 },
+  )
+
+  expect report.findings == [finding(1_000_000, 1_000_000, "undefined", [:unreadable(:no_number)])]
+}
+
+test "a careful formatter is clean, on both sides of zero" {
+  options = Options { from: -3_000_000, to: 3_000_000 }
+  report = check(Scheme.binary_bytes(), bytes => printf.format_size(bytes, :binary), options)
+  expect report.findings == []
+  expect report.is_clean()
+}
+
+test "a sweep that stops short fails, and keeps what it found at the boundaries" {
+  options = Options { to: 5_000_000, max_transitions: 10 }
+  report = check(Scheme.decimal_bytes(), hasty_size, options) catch Unfinished(stop) { stop.report }
+  expect not report.is_finished()
+  expect report.findings.map(found => found.run.label) == ["1000 KB"]
+  expect not Report { ..report, findings: [] }.is_clean()
+}
+
+test "max_transitions is exactly the number of changes that a sweep may need" {
+  options = Options { from: 20_000, to: 25_000, max_transitions: 5 }
+  expect check(Scheme.decimal_bytes(), hasty_size, options).is_clean()
+  expect check(Scheme.decimal_bytes(), hasty_size, Options {
+    ..options,
+    max_transitions: 4,
+  }) fails Unfinished { max_transitions: 4, .. }
+}
+
+test "a bad scheme is refused before the formatter runs" {
+  expect check(Scheme { units: [] }, _ => panic("formatted")) fails BadScheme.no_units
+  expect read_label(Scheme { units: [] }, "1") fails BadScheme.no_units
+}
+
+test "a label can be read on its own" {
+  expect "{read_label(Scheme.binary_bytes(), "1.1 KiB")}" == "1126.4"
+  expect read_label(Scheme.binary_bytes(), "KiB") fails Unreadable.no_number
+}
