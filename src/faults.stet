@@ -12,16 +12,31 @@ pub type Fault =
   | inaccurate(Int)  // The label is beyond max_error or max_relative_error.
   | backward_step(Probe)  // It holds a smaller input whose label reads as more.
 
+// What sort of fault this is, without its details.
+pub fn Fault.title(self) -> Text {
+  match self {
+    :unreadable(_) => "unreadable"
+    :late_rollover(_) => "late rollover"
+    :early_rollover(_) => "early rollover"
+    :wrong_form(_) => "wrong form"
+    :misleading_precision(_) => "misleading precision"
+    :inaccurate(_) => "inaccurate"
+    :backward_step(_) => "backward step"
+  }
+}
+
 pub Fault is Shown {
   fn text(self) -> Text {
-    match self {
-      :unreadable(reason) => "unreadable: {reason}"
-      :late_rollover(_) => "late rollover: the number is too large for its unit"
-      :early_rollover(_) => "early rollover: the number is less than one"
-      :wrong_form(word) => "wrong form: \"{word}\" doesn't go with its number"
-      :misleading_precision(input) => "misleading precision: {input} doesn't round to these digits"
-      :inaccurate(input) => "inaccurate: it's further from {input} than was promised"
-      :backward_step(earlier) => "backward step: {earlier.input} already gave \"{earlier.label}\""
+    details: Text = match self {
+      :unreadable(reason) => "{reason}"
+      :late_rollover(_) => "the number is too large for its unit"
+      :early_rollover(_) => "the number is less than one"
+      :wrong_form(word) => "\"{word}\" doesn't go with its number"
+      :misleading_precision(input) => "{input} doesn't round to these digits"
+      :inaccurate(input) => "it's further from {input} than was promised"
+      :backward_step(earlier) => "{earlier.input} already gave \"{earlier.label}\""
     }
+
+    "{@title()}: {details}"
   }
 }

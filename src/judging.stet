@@ -10,6 +10,14 @@ import ./wording { wording_faults }
 // An offending label, the inputs that produce it, and all that's wrong with it.
 pub data Finding { run: Run, faults: List<Fault> }
 
+pub Finding is Shown {
+  fn text(self) -> Text {
+    Run { first, last, label } = @run
+    inputs = if first == last { "{first}" } else { "{first} to {last}" }
+    "\"{label}\" for {inputs}" + @faults.map(fault => "\n  {fault}").join("")
+  }
+}
+
 // The label that has read as the most so far. Comparing with it, and not with the previous label,
 // flags the whole of a dip, and sees past labels that can't be read.
 data Peak { probe: Probe, quantity: Quantity }

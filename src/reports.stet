@@ -14,3 +14,28 @@ pub fn Report.is_finished(self) -> Bool {
 }
 
 pub fn Report.is_clean(self) -> Bool { @findings.is_empty() and @is_finished() }
+
+// One slip can spoil thousands of labels, which would bury a rarer fault. So this counts each sort
+// of fault, and lists only the findings that are among the first few of some sort.
+pub fn Report.summary(self, examples: Size) -> Text {
+  var counts = Map<Text, Int>(), listed = List<Text>()
+  for finding in @findings {
+    titles = Set.of(finding.faults.map(fault => fault.title()))
+    for title in titles { counts.increment(title) }
+    if titles.any(title => counts[title] <= examples) { listed.push("{finding}") }
+  }
+
+  var headline = "{@runs.size.with_noun("label", "labels")}, {@findings.size} offending"
+  if not counts.is_empty() {
+    headline += " ({counts.map((title, count) => "{title}: {count}").join(", ")})"
+  }
+
+  if not @is_finished() { headline += ", and the sweep is unfinished" }
+  if listed.size < @findings.size { listed.push("{@findings.size - listed.size} not listed") }
+  listed.insert(0, headline)
+  listed.join("\n")
+}
+
+pub Report is Shown {
+  fn text(self) -> Text { @summary(3) }
+}

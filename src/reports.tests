@@ -1,0 +1,29 @@
+import ./judging { judge }
+import ./schemes { Scheme }
+
+fn report_of(take runs: List<Run>) -> Report {
+  Report { findings: judge(Scheme.counts(), runs), runs, probe_count: 0 }
+}
+
+test "a common fault doesn't hide a rare one" {
+  report = report_of([
+    Run { first: 0, last: 0, label: "none" },
+    Run { first: 1, last: 999, label: "some" },
+    Run { first: 1000, last: 1000, label: "1000" },
+  ])
+
+  expect report.summary(1) == """
+    3 labels, 3 offending (unreadable: 2, late rollover: 1)
+    "none" for 0
+      unreadable: it doesn't start with a number
+    "1000" for 1000
+      late rollover: the number is too large for its unit
+    1 not listed
+    """
+}
+
+test "an unfinished report says so" {
+  runs = [Run { first: 0, last: 0, label: "0" }, Run { first: 9, last: 9, label: "9" }]
+  expect "{report_of(runs[..1])}" == "1 label, 0 offending"
+  expect "{report_of(runs[..])}" == "2 labels, 0 offending, and the sweep is unfinished"
+}
