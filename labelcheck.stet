@@ -23,6 +23,7 @@ pub type Positive = units.Positive
 
 // What the tester supplies.
 pub type Scheme = schemes.Scheme
+pub type Phrase = schemes.Phrase
 pub type Unit = units.Unit
 pub type Form = units.Form
 pub type Numeral = units.Numeral
@@ -61,7 +62,7 @@ pub fn check<E>(
   options: Options = Options {},
 ) -> Report fails BadScheme | Unfinished | E {
   scheme.validate()
-  seeds = seeding.choose_seeds(scheme.units, options)
+  seeds = seeding.choose_seeds(scheme, options)
   sweeping.Sweep { runs, probe_count } = sweeping.sweep(seeds, options.max_transitions, format)
   findings = judging.judge(scheme, runs)
   report = Report { runs, findings, probe_count }

@@ -9,7 +9,7 @@ pub type Fault =
   | early_rollover(Text)  // "0.9 MB" or "0 hours".
   | wrong_form(Text)  // "1 hours".
   | misleading_precision(Int)  // "1.0 MB" for 1,900,000. Like the next, it holds such an input.
-  | inaccurate(Int)  // The label is beyond max_error or max_relative_error.
+  | inaccurate(Int)  // The label is beyond max_error, max_relative_error or its phrase's range.
   | backward_step(Probe)  // It holds a smaller input whose label reads as more.
 
 // What sort of fault this is, without its details.

@@ -2,7 +2,7 @@
 
 import ./faults { Fault }
 import ./quantity { Quantity }
-import ./reading { Reading, read_label }
+import ./reading { Parts, Reading, read_label }
 import ./schemes { Scheme }
 import ./sweeping { Probe, Run }
 import ./wording { wording_faults }
@@ -35,7 +35,7 @@ pub fn judge(scheme: Scheme, runs: [Run]) -> List<Finding> {
 
 fn judge_run(scheme: Scheme, run: Run, edit peak: Peak?) -> List<Fault> {
   reading = read_label(scheme, run.label) catch reason { return [:unreadable(reason)] }
-  var faults = wording_faults(scheme, reading.parts) + accuracy_faults(scheme, reading, run)
+  var faults = own_faults(scheme, reading, run)
   if peak is some(highest) and reading.quantity.is_less_than(highest.quantity) {
     faults.push(:backward_step(highest.probe))
   } else {
@@ -45,8 +45,18 @@ fn judge_run(scheme: Scheme, run: Run, edit peak: Peak?) -> List<Fault> {
   faults
 }
 
-fn accuracy_faults(scheme: Scheme, reading: Reading, run: Run) -> List<Fault> {
-  Reading { quantity, parts } = reading
+// The faults that don't depend on any other run.
+fn own_faults(scheme: Scheme, reading: Reading, run: Run) -> List<Fault> {
+  match reading.shape {
+    :parts(parts) =>
+      wording_faults(scheme, parts) + accuracy_faults(scheme, parts, reading.quantity, run)
+    :phrase(phrase) if run.first < phrase.from => [:inaccurate(run.first)]
+    :phrase(phrase) if run.last > phrase.to => [:inaccurate(run.last)]
+    :phrase(_) => []
+  }
+}
+
+fn accuracy_faults(scheme: Scheme, parts: Parts, quantity: Quantity, run: Run) -> List<Fault> {
   promise = scheme.units[parts[0].rank].accuracy else scheme.accuracy
   unit_size = scheme.units[parts[parts.size - 1].rank].size
   ends = [run.first, run.last]

@@ -1,4 +1,5 @@
 import ./accuracy { Accuracy }
+import ./schemes { Phrase }
 
 fn faults_of(scheme: Scheme, first: Int, last: Int, label: Str) -> List<Fault> {
   judge(scheme, [Run { first, last, label }]).flat_map(finding => finding.faults)
@@ -45,4 +46,17 @@ test "the findings are those of comparing every pair" (amounts: List<u8?>) {
 
   labels = amounts.map(amount => if amount is some(number) { "{number}" } else { "NaN" })
   expect judge_labels(labels).map(((input, _)) => input) == expected
+}
+
+test "a phrase is held to its range, and to the order of the other labels" {
+  phrase = Phrase { label: "a minute", amount: 60, from: 45, to: 89 }
+  scheme = Scheme { ..Scheme.durations(), phrases: [phrase] }
+  expect faults_of(scheme, 45, 89, "a minute") == []
+  expect faults_of(scheme, 44, 89, "a minute") == [:inaccurate(44)]
+  expect faults_of(scheme, 45, 90, "a minute") == [:inaccurate(90)]
+  expect faults_of(scheme, 45, 89, "a minutes") == [:unreadable(:no_number)]
+
+  dip = Run { first: 51, last: 51, label: "51 seconds" }
+  expect judge(scheme, [Run { first: 45, last: 50, label: "a minute" }, dip])
+    == [Finding { run: dip, faults: [:backward_step(Probe { input: 50, label: "a minute" })] }]
 }

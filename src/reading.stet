@@ -3,7 +3,7 @@
 
 import big { Integer }
 import ./quantity { Quantity, shifted }
-import ./schemes { Scheme }
+import ./schemes { Phrase, Scheme }
 import ./units { Numeral }
 
 // One number and its unit. "1h 30m" has two parts.
@@ -14,7 +14,10 @@ pub data Part {
 }
 
 // The parts go from larger units to smaller, and only the last has decimals.
-pub data Reading { quantity: Quantity, parts: List<Part> } where parts.size > 0
+pub type Parts = List<Part> where it.size > 0
+
+pub type Shape = parts(Parts) | phrase(Phrase)
+pub data Reading { quantity: Quantity, shape: Shape }
 
 pub type Unreadable =
   | no_number
@@ -40,11 +43,15 @@ const minus_signs: List<Text> = ["-", "\u{2212}"]
 const spaces: List<Text> = [" ", "\u{a0}", "\u{202f}"]
 
 pub fn read_label(scheme: Scheme, label: Str) -> Reading fails Unreadable {
+  if scheme.phrases.first_where(phrase => phrase.label == label) is some(phrase) {
+    return Reading { quantity: Quantity.from_int(phrase.amount), shape: :phrase(phrase) }
+  }
+
   unsigned = without_prefix(label, minus_signs)
   parts = read_parts(scheme, unsigned)
   var quantity = total(scheme, parts)
   if unsigned.size < label.size { quantity.digits = quantity.digits.neg() }
-  Reading { quantity, parts }
+  Reading { quantity, shape: :parts(parts) }
 }
 
 // The number times its unit's size, whatever the label's sign.

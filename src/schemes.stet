@@ -7,16 +7,22 @@ pub data Scheme {
   units: List<Unit>,  // From the smallest to the largest.
   accuracy: Accuracy = Accuracy {},
   allows_under_one: Bool = false,  // Whether "0.9 MB" is fine, though a smaller unit could say it.
+  phrases: List<Phrase> = [],
   decimal_mark: Text = ".",
   group_mark: Text = ",",  // Between thousands. A label may leave it out.
   separators: List<Text> = ["", " ", ", ", " and ", ", and "],  // Between "1h" and "30m".
 }
+
+// A whole label that has no number to read, such as "just now" or "a minute". It reads as its
+// amount, and is accurate for the inputs from..=to, whatever the scheme's accuracy is.
+pub data Phrase { label: Text, amount: Int, from: Int, to: Int } where from <= to
 
 pub type BadScheme =
   | no_units
   | out_of_order(Int)  // The size of a unit that isn't larger than the one before it.
   | no_words(Int)      // The size of the unit.
   | shared_word(Text)
+  | repeated_phrase(Text)
   | has_digit(Text)
   | unclear_marks
 
@@ -27,6 +33,7 @@ pub BadScheme is Shown {
       :out_of_order(size) => "the unit of size {size} isn't larger than the one before it"
       :no_words(size) => "the unit of size {size} has no words"
       :shared_word(word) => "two units have the word \"{word}\""
+      :repeated_phrase(label) => "two phrases have the label \"{label}\""
       :has_digit(text) => "\"{text}\" has a digit, which would be read as part of a number"
       :unclear_marks => "the decimal mark and the group mark must differ, and can't be empty"
     }
@@ -49,6 +56,12 @@ pub fn Scheme.validate(self) fails BadScheme {
     for form in unit.forms {
       refuse_digits(form.word)
       if @units[..at].any(smaller => smaller.has_word(form.word)) { fail :shared_word(form.word) }
+    }
+  }
+
+  for at, phrase in @phrases {
+    if @phrases[..at].any(other => other.label == phrase.label) {
+      fail :repeated_phrase(phrase.label)
     }
   }
 }

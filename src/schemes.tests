@@ -22,3 +22,9 @@ test "nothing may be mistaken for part of a number" {
   expect Scheme { ..Scheme.counts(), separators: ["0"] }.validate() fails :has_digit("0")
   expect Scheme { ..Scheme.counts(), decimal_mark: each(",", "") }.validate() fails :unclear_marks
 }
+
+test "a phrase has only one meaning" {
+  few = Phrase { label: "a few", amount: 3, from: 2, to: 5 }
+  scheme = Scheme { ..Scheme.counts(), phrases: [few, Phrase { ..few, amount: 4 }] }
+  expect scheme.validate() fails :repeated_phrase("a few")
+}

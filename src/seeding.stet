@@ -1,7 +1,7 @@
 // Chooses the inputs that are probed before any bisecting: those around the places where formatters
 // tend to go wrong.
 
-import ./units { Unit }
+import ./schemes { Scheme }
 
 // Which inputs to sweep, and how hard to look.
 pub data Options {
@@ -18,9 +18,9 @@ pub data Options {
 } where from <= to
 
 // Returns the inputs to probe, in rising order, from one end of the range to the other.
-pub fn choose_seeds(units: [Unit], options: Options) -> List<Int> {
+pub fn choose_seeds(scheme: Scheme, options: Options) -> List<Int> {
   var seeds: List<Int> = [options.from]
-  for landmark in all_landmarks(units, options).sorted() {
+  for landmark in all_landmarks(scheme, options).sorted() {
     add_seeds_around(edit seeds, landmark, options)
   }
 
@@ -35,11 +35,11 @@ fn add_seeds_around(edit seeds: List<Int>, landmark: i128, options: Options) {
   for input in Int(first)..=Int(last) { seeds.push(input) }
 }
 
-fn all_landmarks(units: [Unit], options: Options) -> List<i128> {
+fn all_landmarks(scheme: Scheme, options: Options) -> List<i128> {
   var sizes: List<i128> = [0]
 
   // Where a unit takes over, turns plural by rounding or truncating, gains a digit and ends.
-  for unit in units {
+  for unit in scheme.units {
     size = i128(unit.size)
     sizes.extend([size / 2, size, size * 3 / 2, size * 2, size * 10, size * 100, size * 1000])
     if unit.limit is some(limit) { sizes.push(size * limit) }
@@ -49,6 +49,7 @@ fn all_landmarks(units: [Unit], options: Options) -> List<i128> {
   for exponent in 0..=62 { sizes.push(i128(2.pow(exponent))) }
   for exponent in 0..=18 { sizes.push(i128(10.pow(exponent))) }
 
-  chosen = options.landmarks + [options.from, options.to]
+  phrase_ends = scheme.phrases.flat_map(phrase => [phrase.from, phrase.to])
+  chosen = options.landmarks + phrase_ends + [options.from, options.to]
   sizes + sizes.map(size => -size) + chosen.map(input => i128(input))
 }

@@ -2,7 +2,8 @@ import ./reading { read_label }
 import ./units { Form, Numeral, Unit }
 
 fn faults_of(scheme: Scheme, label: Str) -> List<Fault> {
-  wording_faults(scheme, read_label(scheme, label).parts)
+  :parts(parts) = read_label(scheme, label).shape else panic("these schemes have no phrases")
+  wording_faults(scheme, parts)
 }
 
 test "a unit rolls over exactly where the next one starts" {
