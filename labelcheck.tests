@@ -85,3 +85,11 @@ test "a label can be read on its own" {
   expect "{read_label(Scheme.binary_bytes(), "1.1 KiB")}" == "1126.4"
   expect read_label(Scheme.binary_bytes(), "KiB") fails Unreadable.no_number
 }
+
+fn hasty_timer(ms: Int) -> Text { "{ms / 60_000}:{((ms % 60_000 + 500) / 1000).zero_pad(2)}" }
+
+test "a timer that rounds its seconds without carrying is found" {
+  scheme = Scheme { units: [Unit.symbol("s", 1000), Unit.symbol("m", 60_000)], clock_ends_in: "s" }
+  report = check(scheme, hasty_timer, Options { to: 100_000 })
+  expect report.findings == [finding(59_500, 59_999, "0:60", [:late_rollover("s")])]
+}

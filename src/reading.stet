@@ -9,8 +9,8 @@ import ./units { Numeral }
 // One number and its unit. "1h 30m" has two parts.
 pub data Part {
   numeral: Numeral,
-  word: Text,
-  rank: Size,  // The unit's position in the scheme.
+  word: Text?,  // A field of a clock has none.
+  rank: Size,   // The unit's position in the scheme.
 }
 
 // The parts go from larger units to smaller, and only the last has decimals.
@@ -25,6 +25,7 @@ pub type Unreadable =
   | unknown_word(Text)
   | units_out_of_order
   | decimals_before_last_unit
+  | bad_clock
 
 pub Unreadable is Shown {
   fn text(self) -> Text {
@@ -34,6 +35,7 @@ pub Unreadable is Shown {
       :unknown_word(word) => "no unit is called \"{word}\""
       :units_out_of_order => "its units don't go from larger to smaller"
       :decimals_before_last_unit => "it has decimals before its last unit"
+      :bad_clock => "it has too many fields, or one that isn't a number padded to two digits"
     }
   }
 }
@@ -48,7 +50,12 @@ pub fn read_label(scheme: Scheme, label: Str) -> Reading fails Unreadable {
   }
 
   unsigned = without_prefix(label, minus_signs)
-  parts = read_parts(scheme, unsigned)
+  parts = if scheme.clock_ends_in is some(word) and unsigned.has(':') {
+    read_clock(scheme, unsigned, scheme.rank_of(word) else panic("the scheme was validated"))
+  } else {
+    read_parts(scheme, unsigned)
+  }
+
   var quantity = total(scheme, parts)
   if unsigned.size < label.size { quantity.digits = quantity.digits.neg() }
   Reading { quantity, shape: :parts(parts) }
@@ -91,11 +98,26 @@ fn named_part(scheme: Scheme, numeral: Numeral, tail: Str, endings: [Text]) -> P
     fails Unreadable {
   for ending in endings {
     word = tail.strip_suffix(ending) else continue
-    rank = scheme.units.find_where(unit => unit.has_word(word)) else continue
+    rank = scheme.rank_of(word) else continue
     return Part { numeral, word, rank }
   }
 
   fail :unknown_word(tail)
+}
+
+fn read_clock(scheme: Scheme, text: Str, last_rank: Size) -> List<Part> fails Unreadable {
+  fields = text.split(':').list()
+  if last_rank + fields.size > scheme.units.size { fail :bad_clock }
+  var parts = List<Part>()
+  for at, field in fields {
+    (numeral, rest) = read_numeral(scheme, field) catch _ { fail :bad_clock }
+
+    // A person could take "1:5" for either 1:05 or 1:50.
+    if not rest.is_empty() or (at > 0 and numeral.whole.size < 2) { fail :bad_clock }
+    parts.push(Part { numeral, word: none, rank: last_rank + fields.size - 1 - at })
+  }
+
+  parts
 }
 
 // Returns the number at the start of the text, and what follows it.

@@ -39,10 +39,20 @@ test "a label that isn't understood in full is unreadable" {
   expect amount(bytes, "1.5 MB 1 KB") fails :decimals_before_last_unit
 }
 
-type Piece = Int where 0 <= it < 12
+test "a clock's fields count up from its last unit" {
+  timer = Scheme { ..Scheme.durations(), clock_ends_in: "seconds" }
+  expect amount(timer, each("1:05", "0:01:05", "65 seconds")) == "65"
+  expect amount(timer, "-1:00:00:00.25") == "-86400.25"
+  expect amount(Scheme { ..timer, clock_ends_in: "minutes" }, "1:05") == "3900"
+  expect amount(timer, each("1:5", "1:", ":05", "0:-05", "1:05s", "1:00:00:00:00")) fails :bad_clock
+  expect amount(Scheme.durations(), "1:05") fails :unknown_word(":")
+}
 
-test "no text makes the reader panic" (pieces: List<Piece>, ending: Text) {
-  texts = ["0", "1", "234", ",", ".", " ", "-", "K", "M", " and ", "\u{a0}", "é"]
+type Piece = Int where 0 <= it < 13
+
+test "no text makes the reader panic" (pieces: List<Piece>, ending: Text, has_clock: Bool) {
+  texts = ["0", "1", "234", ",", ".", " ", "-", ":", "K", "M", " and ", "\u{a0}", "é"]
   label = pieces.map(piece => texts[piece]).join("") + each("", ending)
-  _ = read_label(Scheme.counts(), label) catch _ { return }
+  scheme = Scheme { ..Scheme.counts(), clock_ends_in: if has_clock { "K" } else { none } }
+  _ = read_label(scheme, label) catch _ { return }
 }

@@ -11,6 +11,10 @@ pub data Scheme {
   decimal_mark: Text = ".",
   group_mark: Text = ",",  // Between thousands. A label may leave it out.
   separators: List<Text> = ["", " ", ", ", " and ", ", and "],  // Between "1h" and "30m".
+
+  // To read labels such as "1:05:09", give a word for the last field's unit. The fields before it
+  // take the next units up.
+  clock_ends_in: Text? = none,
 }
 
 // A whole label that has no number to read, such as "just now" or "a minute". It reads as its
@@ -23,6 +27,7 @@ pub type BadScheme =
   | no_words(Int)      // The size of the unit.
   | shared_word(Text)
   | repeated_phrase(Text)
+  | unknown_clock_unit(Text)
   | has_digit(Text)
   | unclear_marks
 
@@ -34,11 +39,15 @@ pub BadScheme is Shown {
       :no_words(size) => "the unit of size {size} has no words"
       :shared_word(word) => "two units have the word \"{word}\""
       :repeated_phrase(label) => "two phrases have the label \"{label}\""
+      :unknown_clock_unit(word) => "the clock ends in \"{word}\", but no unit has that word"
       :has_digit(text) => "\"{text}\" has a digit, which would be read as part of a number"
       :unclear_marks => "the decimal mark and the group mark must differ, and can't be empty"
     }
   }
 }
+
+// Returns the position of the unit that has this word.
+pub fn Scheme.rank_of(self, word: Str) -> Size? { @units.find_where(unit => unit.has_word(word)) }
 
 // Fails if the scheme leaves it unclear what a label means, or which unit comes next.
 pub fn Scheme.validate(self) fails BadScheme {
@@ -59,6 +68,7 @@ pub fn Scheme.validate(self) fails BadScheme {
     }
   }
 
+  if @clock_ends_in is some(word) and @rank_of(word) is none { fail :unknown_clock_unit(word) }
   for at, phrase in @phrases {
     if @phrases[..at].any(other => other.label == phrase.label) {
       fail :repeated_phrase(phrase.label)

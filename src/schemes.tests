@@ -28,3 +28,9 @@ test "a phrase has only one meaning" {
   scheme = Scheme { ..Scheme.counts(), phrases: [few, Phrase { ..few, amount: 4 }] }
   expect scheme.validate() fails :repeated_phrase("a few")
 }
+
+test "a clock ends in one of the units" {
+  expect Scheme { ..Scheme.durations(), clock_ends_in: "s" }.validate() fails :unknown_clock_unit(
+    "s"
+  )
+}

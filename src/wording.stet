@@ -10,12 +10,18 @@ pub fn wording_faults(scheme: Scheme, parts: [Part]) -> List<Fault> {
   var found = List<Fault>()
   for at, part in parts {
     should_carry = at > 0 and reaches(scheme, part, 1, parts[at - 1].rank)
-    if should_carry or is_over_limit(scheme, part) { found.push(:late_rollover(part.word)) }
-    if not has_right_form(scheme, part) { found.push(:wrong_form(part.word)) }
+    if should_carry or is_over_limit(scheme, part) {
+      found.push(:late_rollover(unit_name(scheme, part)))
+    }
+
+    if not has_right_form(scheme, part) { found.push(:wrong_form(unit_name(scheme, part))) }
   }
 
   // In "0h 5m" the zero is only padding, so a label with several parts is never early.
-  if parts is [only] and is_early(scheme, only) { found.push(:early_rollover(only.word)) }
+  if parts is [only] and is_early(scheme, only) {
+    found.push(:early_rollover(unit_name(scheme, only)))
+  }
+
   found
 }
 
@@ -35,5 +41,11 @@ fn is_early(scheme: Scheme, part: Part) -> Bool {
 }
 
 fn has_right_form(scheme: Scheme, part: Part) -> Bool {
-  scheme.units[part.rank].forms.any(form => form.word == part.word and form.suits(part.numeral))
+  word = part.word else return true
+  scheme.units[part.rank].forms.any(form => form.word == word and form.suits(part.numeral))
+}
+
+// The label's own word for the unit, or the unit's first word for a field of a clock.
+fn unit_name(scheme: Scheme, part: Part) -> Text {
+  part.word else scheme.units[part.rank].forms[0].word
 }
