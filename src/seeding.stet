@@ -19,8 +19,16 @@ pub data Options {
 
 // Returns the inputs to probe, in rising order, from one end of the range to the other.
 pub fn choose_seeds(scheme: Scheme, options: Options) -> List<Int> {
+  claim result.first() == options.from and result.last() == options.to
+  claim every at in 1..result.size { result[at - 1] < result[at] }
+
   var seeds: List<Int> = [options.from]
-  for landmark in all_landmarks(scheme, options).sorted() {
+  landmarks = all_landmarks(scheme, options).sorted()
+  for done, landmark in landmarks {
+    invariant seeds.first() == options.from and seeds[seeds.size - 1] <= options.to
+    invariant every at in 1..seeds.size { seeds[at - 1] < seeds[at] }
+    invariant if landmarks[..done].has(options.to) { seeds.last() == options.to }
+
     add_seeds_around(edit seeds, landmark, options)
   }
 
@@ -29,6 +37,14 @@ pub fn choose_seeds(scheme: Scheme, options: Options) -> List<Int> {
 
 // Adds only what's in range and beyond the last seed, since neighborhoods overlap.
 fn add_seeds_around(edit seeds: List<Int>, landmark: i128, options: Options) {
+  require seeds.size > 0
+  spec reached = old seeds[seeds.size - 1]
+
+  claim seeds.size >= old seeds.size and every at, seed in old seeds { seeds[at] == seed }
+  claim every at in old seeds.size..seeds.size { seeds[at - 1] < seeds[at] }
+  claim reached <= seeds[seeds.size - 1] <= max(reached, options.to)
+  claim if landmark == options.to { seeds[seeds.size - 1] >= options.to }
+
   first = max(landmark - options.radius, i128(seeds[seeds.size - 1]) + 1)
   last = min(landmark + options.radius, i128(options.to))
   if first > last { return }
@@ -36,6 +52,8 @@ fn add_seeds_around(edit seeds: List<Int>, landmark: i128, options: Options) {
 }
 
 fn all_landmarks(scheme: Scheme, options: Options) -> List<i128> {
+  claim result.has(options.to)
+
   var sizes: List<i128> = [0]
 
   // Where a unit takes over, turns plural by rounding or truncating, gains a digit and ends.

@@ -18,23 +18,72 @@ pub data Sweep { runs: List<Run> = [], probe_count: Int = 0 }
 pub fn sweep<E>(seeds: [Int], max_transitions: Size, format: fn(Int) -> Text fails E) -> Sweep
     fails E {
   require every at in 1..seeds.size { seeds[at - 1] < seeds[at] }
-
-  var found = Sweep {}
-  for seed in seeds { found.advance_to(seed, max_transitions, format) }
-  found
-}
-
-fn Sweep.advance_to<E>(edit self, seed: Int, max_transitions: Size, format: fn(Int) -> Text fails E)
-    fails E {
-  // The probes that lie beyond the last run, with the nearest on top.
-  var ahead: List<Probe> = [@probe(seed, format)]
-  while ahead.last() is some(next) {
-    if @runs.size <= max_transitions and @input_to_try_before(next) is some(input) {
-      ahead.push(@probe(input, format))
-    } else {
-      @add(ahead.remove(ahead.size - 1))
+  claim if succeeds { are_in_order(result.runs) }
+  claim if succeeds and seeds.size > 0 { spans(result.runs, seeds[0], seeds[seeds.size - 1]) }
+  claim if succeeds {
+    every run in result.runs {
+      was_given(run.first, run.label) and was_given(run.last, run.label)
     }
   }
+
+  claim if succeeds {
+    every call_formatter(input, _) returned label { covers(result.runs, input, label) }
+  }
+
+  var found = Sweep {}
+  for at, seed in seeds {
+    invariant are_in_order(found.runs)
+    invariant if at == 0 {
+      found.runs.size == 0
+    } else {
+      spans(found.runs, seeds[0], seeds[at - 1])
+    }
+
+    invariant every run in found.runs {
+      was_given(run.first, run.label) and was_given(run.last, run.label)
+    }
+
+    invariant every call_formatter(input, _) returned label { covers(found.runs, input, label) }
+
+    // The probes that lie beyond the last run, with the nearest on top.
+    var ahead: List<Probe> = [found.probe(seed, format)]
+    while ahead.last() is some(next) {
+      invariant are_in_order(found.runs)
+      invariant every i in 0..ahead.size {
+        every j in 0..i { ahead[i].input < ahead[j].input }
+      }
+
+      invariant if found.runs.last() is some(run) {
+        found.runs[0].first == seeds[0] and every probe in ahead { run.last < probe.input }
+      } else {
+        at == 0 and ahead.size == 1
+      }
+
+      invariant if ahead.size > 0 {
+        ahead[0].input == seed
+      } else {
+        spans(found.runs, seeds[0], seed)
+      }
+
+      invariant every run in found.runs {
+        was_given(run.first, run.label) and was_given(run.last, run.label)
+      }
+
+      invariant every probe in ahead { was_given(probe.input, probe.label) }
+      invariant every call_formatter(input, _) returned label {
+        covers(found.runs, input, label)
+          or any probe in ahead { probe.input == input and probe.label == label }
+      }
+
+      if found.runs.size <= max_transitions and found.input_to_try_before(next) is some(input) {
+        ahead.push(found.probe(input, format))
+      } else {
+        found.add(ahead.remove(ahead.size - 1))
+      }
+    }
+  }
+
+  found
 }
 
 // Returns the middle of the gap before this probe, if the label changes somewhere in that gap.
@@ -46,7 +95,12 @@ fn Sweep.input_to_try_before(self, next: Probe) -> Int? {
 
 fn Sweep.probe<E>(edit self, input: Int, format: fn(Int) -> Text fails E) -> Probe fails E {
   @probe_count += 1
-  Probe { input, label: format(input) }
+  Probe { input, label: call_formatter(input, format) }
+}
+
+// Every call of the formatter has to go through here, since this is what the claims see.
+pub fn call_formatter<E>(input: Int, format: fn(Int) -> Text fails E) -> Text fails E {
+  format(input)
 }
 
 fn Sweep.add(edit self, take probe: Probe) {
@@ -59,6 +113,16 @@ fn Sweep.add(edit self, take probe: Probe) {
 
 // Runs with a gap between them make no transition, since the change in that gap wasn't located.
 pub fn transitions_between(runs: [Run]) -> List<Transition> {
+  claim every change in result {
+    any at in 1..runs.size { joins(change, runs[at - 1], runs[at]) }
+  }
+
+  claim every at in 1..runs.size {
+    if runs[at - 1].last + 1 == runs[at].first {
+      any change in result { joins(change, runs[at - 1], runs[at]) }
+    }
+  }
+
   var transitions = List<Transition>()
   for at in 1..runs.size {
     before = Probe { input: runs[at - 1].last, label: runs[at - 1].label }
@@ -67,4 +131,36 @@ pub fn transitions_between(runs: [Run]) -> List<Transition> {
   }
 
   transitions
+}
+
+// The claims are written in terms of these definitions.
+
+// The formatter was called with this input, and returned this label.
+pub spec fn was_given(input: Int, label: Str) -> Bool {
+  any call_formatter(probed, _) returned answer { probed == input and answer == label }
+}
+
+// The runs rise without overlapping, and neighbors have different labels.
+pub spec fn are_in_order(runs: [Run]) -> Bool {
+  (every run in runs { run.first <= run.last })
+    and (every i in 0..runs.size {
+      every j in 0..i { runs[j].last < runs[i].first }
+    })
+    and every at in 1..runs.size { runs[at - 1].label != runs[at].label }
+}
+
+pub spec fn spans(runs: [Run], from: Int, to: Int) -> Bool {
+  runs.size > 0 and runs[0].first == from and runs[runs.size - 1].last == to
+}
+
+pub spec fn covers(runs: [Run], input: Int, label: Str) -> Bool {
+  any run in runs { run.first <= input <= run.last and run.label == label }
+}
+
+pub spec fn joins(change: Transition, earlier: Run, later: Run) -> Bool {
+  change.before.input == earlier.last
+    and change.before.label == earlier.label
+    and change.after.input == later.first
+    and change.after.label == later.label
+    and change.before.input + 1 == change.after.input
 }
