@@ -1,7 +1,7 @@
 // What a formatter promises about how close a label is to its input, and whether a label keeps
 // that.
 
-import big { Integer }
+import big { Integer, power }
 import ./quantity { Quantity, shifted }
 
 // How an input is rounded to the last digit that its label shows.
@@ -29,6 +29,8 @@ pub data Accuracy {
 
 // Whether the digits shown are a true rounding of the input. The unit is the label's last.
 pub fn Accuracy.allows_digits(self, shown: Quantity, unit_size: Int, input: Int) -> Bool {
+  claim result == @keeps_rounding(shown, unit_size, input)
+
   rounding = @rounding else return true
 
   // Both of these are scaled so that the last digit, shown or trimmed, stands for one whole unit.
@@ -47,6 +49,8 @@ pub fn Accuracy.allows_digits(self, shown: Quantity, unit_size: Int, input: Int)
 
 // Whether the label is within max_error and max_relative_error of the input.
 pub fn Accuracy.allows_error(self, shown: Quantity, input: Int) -> Bool {
+  claim result == @keeps_limits(shown, input)
+
   error = scaled_error(shown, input)
   if @max_error is some(most) and error.compare(shifted(Integer.from_int(most), shown.places)) > 0 {
     return false
@@ -63,4 +67,28 @@ fn scaled_input(shown: Quantity, input: Int) -> Integer {
 
 fn scaled_error(shown: Quantity, input: Int) -> Integer {
   shown.digits.sub(scaled_input(shown, input)).abs()
+}
+
+// The promises in a claim's unbounded arithmetic, with each fraction multiplied out.
+
+pub spec fn Accuracy.keeps_rounding(self, shown: Quantity, unit_size: Int, input: Int) -> Bool {
+  rounding = @rounding else return true
+  label = shown.digits.value()
+  truth = input * power(10, shown.places)
+  excess = (label - truth) * power(10, Int(@decimals) - shown.places)
+  match rounding {
+    :nearest => -unit_size <= 2 * excess <= unit_size
+    :toward_zero => -unit_size < excess < unit_size and label.abs() <= truth.abs()
+    :away_from_zero => -unit_size < excess < unit_size and label.abs() >= truth.abs()
+    :either_way => -unit_size < excess < unit_size
+  }
+}
+
+pub spec fn Accuracy.keeps_limits(self, shown: Quantity, input: Int) -> Bool {
+  scale = power(10, shown.places)
+  error = (shown.digits.value() - input * scale).abs()
+  (if @max_error is some(most) { error <= most * scale })
+    and if @max_relative_error is some(share) {
+      error * share.per <= (input * scale).abs() * share.parts
+    }
 }
