@@ -1,7 +1,7 @@
 // Turns the runs of a sweep into findings.
 
 import ./faults { Fault }
-import ./quantity { Quantity }
+import ./quantity { Quantity, is_less, order_is_transitive }
 import ./reading { Parts, Reading, read_label }
 import ./schemes { Scheme }
 import ./sweeping { Probe, Run }
@@ -24,8 +24,33 @@ data Peak { probe: Probe, quantity: Quantity }
 
 // Returns a finding for each run that has a fault. The runs must be in the order of their inputs.
 pub fn judge(scheme: Scheme, runs: [Run]) -> List<Finding> {
+  claim every run in runs {
+    if meaning(scheme, run.label) is none { flags_unreadable(result, run) }
+  }
+
+  claim every later in 0..runs.size {
+    every earlier in 0..later {
+      if reads_as_less(scheme, runs[later].label, runs[earlier].label) {
+        flags_backward(result, runs[later])
+      }
+    }
+  }
+
   var findings = List<Finding>(), peak: Peak? = none
-  for run in runs {
+  for done, run in runs {
+    invariant every at in 0..done { is_under(peak, meaning(scheme, runs[at].label)) }
+    invariant every at in 0..done {
+      if meaning(scheme, runs[at].label) is none { flags_unreadable(findings, runs[at]) }
+    }
+
+    invariant every later in 0..done {
+      every earlier in 0..later {
+        if reads_as_less(scheme, runs[later].label, runs[earlier].label) {
+          flags_backward(findings, runs[later])
+        }
+      }
+    }
+
     faults = judge_run(scheme, run, edit peak)
     if not faults.is_empty() { findings.push(Finding { run, faults }) }
   }
@@ -34,8 +59,24 @@ pub fn judge(scheme: Scheme, runs: [Run]) -> List<Finding> {
 }
 
 fn judge_run(scheme: Scheme, run: Run, edit peak: Peak?) -> List<Fault> {
+  claim if meaning(scheme, run.label) is none { result.any(fault => fault is :unreadable(_)) }
+  claim is_under(peak, meaning(scheme, run.label))
+  claim every earlier: Quantity {
+    if is_under(old peak, earlier) { is_under(peak, earlier) }
+  }
+
+  claim every earlier: Quantity {
+    if is_under(old peak, earlier)
+        and meaning(scheme, run.label) is some(shown)
+        and is_less(shown, earlier) {
+      result.any(fault => fault is :backward_step(_))
+    }
+  }
+
   reading = read_label(scheme, run.label) catch reason { return [:unreadable(reason)] }
   var faults = own_faults(scheme, reading, run)
+  proof order_is_transitive()
+
   if peak is some(highest) and reading.quantity.is_less_than(highest.quantity) {
     faults.push(:backward_step(highest.probe))
   } else {
@@ -70,4 +111,35 @@ fn accuracy_faults(scheme: Scheme, parts: Parts, quantity: Quantity, run: Run) -
   }
 
   faults
+}
+
+// The claims are written in terms of these definitions.
+
+// What the label reads as, or none if it's unreadable.
+pub fn meaning(scheme: Scheme, label: Str) -> Quantity? {
+  reading = read_label(scheme, label) catch _ { return none }
+  reading.quantity
+}
+
+pub spec fn reads_as_less(scheme: Scheme, label: Str, other: Str) -> Bool {
+  meaning(scheme, label) is some(a) and meaning(scheme, other) is some(b) and is_less(a, b)
+}
+
+pub spec fn flags_unreadable(findings: [Finding], run: Run) -> Bool {
+  any finding in findings {
+    finding.run == run and finding.faults.any(fault => fault is :unreadable(_))
+  }
+}
+
+pub spec fn flags_backward(findings: [Finding], run: Run) -> Bool {
+  any finding in findings {
+    finding.run == run and finding.faults.any(fault => fault is :backward_step(_))
+  }
+}
+
+// The quantity, if there is one, is no more than the peak.
+spec fn is_under(peak: Peak?, quantity: Quantity?) -> Bool {
+  if quantity is some(shown) {
+    peak is some(highest) and not is_less(highest.quantity, shown)
+  }
 }
