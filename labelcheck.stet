@@ -8,6 +8,7 @@ pub module
 
 import ./src/accuracy
 import ./src/faults
+import ./src/guarantees
 import ./src/judging
 import ./src/quantity
 import ./src/reading
@@ -61,6 +62,19 @@ pub fn check<E>(
   format: fn(Int) -> Text fails E,
   options: Options = Options {},
 ) -> Report fails BadScheme | Unfinished | E {
+  claim if succeeds { guarantees.is_faithful(scheme, result) }
+  claim if fails Unfinished(stop) { guarantees.is_faithful(scheme, stop.report) }
+  claim if succeeds {
+    every change in result.transitions() { guarantees.is_real(change) }
+  }
+
+  claim if fails Unfinished(stop) {
+    every change in stop.report.transitions() { guarantees.is_real(change) }
+  }
+
+  claim if succeeds { guarantees.fills(result.runs, options.from, options.to) }
+  claim if fails Unfinished(stop) { stop.report.runs.size - 1 > options.max_transitions }
+
   scheme.validate()
   seeds = seeding.choose_seeds(scheme, options)
   sweeping.Sweep { runs, probe_count } = sweeping.sweep(seeds, options.max_transitions, format)

@@ -24,6 +24,7 @@ data Peak { probe: Probe, quantity: Quantity }
 
 // Returns a finding for each run that has a fault. The runs must be in the order of their inputs.
 pub fn judge(scheme: Scheme, runs: [Run]) -> List<Finding> {
+  claim every finding in result { runs.has(finding.run) }
   claim every run in runs {
     if meaning(scheme, run.label) is none { flags_unreadable(result, run) }
   }

@@ -18,7 +18,10 @@ pub data Sweep { runs: List<Run> = [], probe_count: Int = 0 }
 pub fn sweep<E>(seeds: [Int], max_transitions: Size, format: fn(Int) -> Text fails E) -> Sweep
     fails E {
   require every at in 1..seeds.size { seeds[at - 1] < seeds[at] }
-  claim if succeeds { are_in_order(result.runs) }
+  claim if succeeds {
+    are_in_order(result.runs) and touch(result.runs, max_transitions)
+  }
+
   claim if succeeds and seeds.size > 0 { spans(result.runs, seeds[0], seeds[seeds.size - 1]) }
   claim if succeeds {
     every run in result.runs {
@@ -32,7 +35,7 @@ pub fn sweep<E>(seeds: [Int], max_transitions: Size, format: fn(Int) -> Text fai
 
   var found = Sweep {}
   for at, seed in seeds {
-    invariant are_in_order(found.runs)
+    invariant are_in_order(found.runs) and touch(found.runs, max_transitions)
     invariant if at == 0 {
       found.runs.size == 0
     } else {
@@ -48,7 +51,7 @@ pub fn sweep<E>(seeds: [Int], max_transitions: Size, format: fn(Int) -> Text fai
     // The probes that lie beyond the last run, with the nearest on top.
     var ahead: List<Probe> = [found.probe(seed, format)]
     while ahead.last() is some(next) {
-      invariant are_in_order(found.runs)
+      invariant are_in_order(found.runs) and touch(found.runs, max_transitions)
       invariant every i in 0..ahead.size {
         every j in 0..i { ahead[i].input < ahead[j].input }
       }
@@ -147,6 +150,11 @@ pub spec fn are_in_order(runs: [Run]) -> Bool {
       every j in 0..i { runs[j].last < runs[i].first }
     })
     and every at in 1..runs.size { runs[at - 1].label != runs[at].label }
+}
+
+// There's no gap at any of the first so many changes.
+pub spec fn touch(runs: [Run], changes: Int) -> Bool {
+  every at in 1..min(runs.size, changes + 1) { runs[at - 1].last + 1 == runs[at].first }
 }
 
 pub spec fn spans(runs: [Run], from: Int, to: Int) -> Bool {

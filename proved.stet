@@ -1,0 +1,14 @@
+// This file is only here for its proofs. A function that takes a closure is proved for the closures
+// that the package gives it, so this gives check one that may return anything, or fail.
+
+import ./labelcheck { Options, Report, Scheme }
+
+pub data Refused {}
+
+pub port AnyFormatter {
+  format(input: Int) -> Text fails Refused
+}
+
+pub fn check_any_formatter(scheme: Scheme, options: Options) -> Report {
+  labelcheck.check(scheme, input => AnyFormatter.format(input), options)
+}

@@ -1,0 +1,63 @@
+// What a check guarantees, in terms of the calls that it made to the formatter. None of this runs.
+
+import ./judging { Finding, meaning, reads_as_less }
+import ./reports { Report }
+import ./schemes { Scheme }
+import ./sweeping { Run, Transition, call_formatter, covers, spans, was_given }
+
+pub spec fn is_real(change: Transition) -> Bool {
+  change.before.input + 1 == change.after.input
+    and change.before.label != change.after.label
+    and was_given(change.before.input, change.before.label)
+    and was_given(change.after.input, change.after.label)
+}
+
+// The runs go from one end of the range to the other, with no gap.
+pub spec fn fills(runs: [Run], from: Int, to: Int) -> Bool {
+  spans(runs, from, to) and every at in 1..runs.size { runs[at - 1].last + 1 == runs[at].first }
+}
+
+pub spec fn is_faithful(scheme: Scheme, report: Report) -> Bool {
+  has_every_probe(report)
+    and flags_every_unreadable(scheme, report)
+    and flags_every_backward_step(scheme, report)
+    and names_real_inputs(report)
+}
+
+spec fn has_every_probe(report: Report) -> Bool {
+  every call_formatter(input, _) returned label { covers(report.runs, input, label) }
+}
+
+spec fn flags_every_unreadable(scheme: Scheme, report: Report) -> Bool {
+  every call_formatter(input, _) returned label {
+    if meaning(scheme, label) is none {
+      any finding in report.findings {
+        is_about(finding, input, label) and finding.faults.any(fault => fault is :unreadable(_))
+      }
+    }
+  }
+}
+
+spec fn flags_every_backward_step(scheme: Scheme, report: Report) -> Bool {
+  every call_formatter(larger, _) returned label {
+    every call_formatter(smaller, _) returned earlier_label {
+      if smaller < larger and reads_as_less(scheme, label, earlier_label) {
+        any finding in report.findings {
+          is_about(finding, larger, label)
+            and finding.faults.any(fault => fault is :backward_step(_))
+        }
+      }
+    }
+  }
+}
+
+spec fn names_real_inputs(report: Report) -> Bool {
+  every finding in report.findings {
+    was_given(finding.run.first, finding.run.label)
+      and was_given(finding.run.last, finding.run.label)
+  }
+}
+
+spec fn is_about(finding: Finding, input: Int, label: Str) -> Bool {
+  finding.run.first <= input <= finding.run.last and finding.run.label == label
+}
