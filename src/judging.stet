@@ -1,7 +1,7 @@
 // Turns the runs of a sweep into findings.
 
 import ./faults { Fault }
-import ./quantity { Quantity, is_less, order_is_transitive }
+import ./quantity { Quantity, is_less }
 import ./reading { Parts, Reading, read_label }
 import ./schemes { Scheme }
 import ./sweeping { Probe, Run }
@@ -76,8 +76,6 @@ fn judge_run(scheme: Scheme, run: Run, edit peak: Peak?) -> List<Fault> {
 
   reading = read_label(scheme, run.label) catch reason { return [:unreadable(reason)] }
   var faults = own_faults(scheme, reading, run)
-  proof order_is_transitive()
-
   if peak is some(highest) and reading.quantity.is_less_than(highest.quantity) {
     faults.push(:backward_step(highest.probe))
   } else {

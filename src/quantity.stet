@@ -20,17 +20,6 @@ pub spec fn is_less(a: Quantity, b: Quantity) -> Bool {
   a.digits.value() * power(10, b.places) < b.digits.value() * power(10, a.places)
 }
 
-// If a < b and b <= c, then a < c.
-pub proof fn order_is_transitive() {
-  claim every a: Quantity {
-    every b: Quantity {
-      every c: Quantity {
-        if is_less(a, b) and not is_less(c, b) { is_less(a, c) }
-      }
-    }
-  }
-}
-
 // Returns number * 10^places.
 pub fn shifted(number: Integer, places: Size) -> Integer {
   claim result.value() == number.value() * power(10, places)

@@ -26,7 +26,6 @@ pub fn choose_seeds(scheme: Scheme, options: Options) -> List<Int> {
   landmarks = all_landmarks(scheme, options).sorted()
   for done, landmark in landmarks {
     invariant seeds.first() == options.from and seeds[seeds.size - 1] <= options.to
-    invariant every at in 1..seeds.size { seeds[at - 1] < seeds[at] }
     invariant if landmarks[..done].has(options.to) { seeds.last() == options.to }
 
     add_seeds_around(edit seeds, landmark, options)

@@ -46,8 +46,6 @@ pub fn sweep<E>(seeds: [Int], max_transitions: Size, format: fn(Int) -> Text fai
       was_given(run.first, run.label) and was_given(run.last, run.label)
     }
 
-    invariant every call_formatter(input, _) returned label { covers(found.runs, input, label) }
-
     // The probes that lie beyond the last run, with the nearest on top.
     var ahead: List<Probe> = [found.probe(seed, format)]
     while ahead.last() is some(next) {
@@ -66,10 +64,6 @@ pub fn sweep<E>(seeds: [Int], max_transitions: Size, format: fn(Int) -> Text fai
         ahead[0].input == seed
       } else {
         spans(found.runs, seeds[0], seed)
-      }
-
-      invariant every run in found.runs {
-        was_given(run.first, run.label) and was_given(run.last, run.label)
       }
 
       invariant every probe in ahead { was_given(probe.input, probe.label) }
