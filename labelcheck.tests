@@ -93,3 +93,27 @@ test "a timer that rounds its seconds without carrying is found" {
   report = check(scheme, hasty_timer, Options { to: 100_000 })
   expect report.findings == [finding(59_500, 59_999, "0:60", [:late_rollover("s")])]
 }
+
+// Rounds exactly, and picks the first unit whose rounded number is under 1000.
+fn exact_size(bytes: Int) -> Text {
+  for exponent, symbol in ["B", "KB", "MB", "GB", "TB", "PB", "EB"] {
+    number = bytes.mul_div(1, 1000.pow(exponent), :half_even) else panic("a quotient fits")
+    if -1000 < number < 1000 { return "{number} {symbol}" }
+  }
+
+  panic("an Int is under 1000 EB")
+}
+
+test "an exact formatter is clean over every Int" {
+  report = check(Scheme.decimal_bytes(), exact_size, Options { from: Int.min_value() })
+  expect report.findings == []
+  expect report.transitions().size == 2 * (6 * 999 + 9)
+}
+
+test "a formatter that loses a few bytes to a float is found" {
+  halfway = 1_500_000_000_000_000_000
+  options = Options { from: halfway - 1000, to: halfway }
+  report = check(Scheme.decimal_bytes(), bytes => "{(F64(bytes) / 1e18).round()} EB", options)
+  first = halfway - 128
+  expect report.findings == [finding(first, halfway, "2 EB", [:misleading_precision(first)])]
+}
