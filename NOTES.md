@@ -20,3 +20,15 @@
 5. No verdict depends on rounding or overflow in the checker: labels and inputs are compared exactly.
 6. "1000 KB", "60 minutes" and "1 hours" are caught, and a formatter that keeps its promises gets no
    complaint.
+
+## Other rules
+- A tie may round either way under `:nearest`.
+- The English singular follows only a plain 1, so "1.0 hours" is right and "1.0 hour" is wrong.
+- A label with several parts is as precise as its last, so "1h" may stand for more inputs than "1h 0m".
+- A later part must be less than one of the unit before it, whatever its own limit is.
+- A leading zero part, as in "0h 5m" or "0:05", is padding and not an early rollover.
+- The largest unit never rolls over unless it has a limit, and the smallest is never early.
+- Every label in a dip is a backward step, and names the latest of the highest labels before it.
+- Words match by case. One space, which may be a no-break space, is optional before a word.
+- Each field of a clock after the first needs at least two digits, so "1:5" is unreadable.
+- A label that comes back has a run for each stretch, and a summary counts it each time.
