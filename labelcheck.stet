@@ -18,19 +18,17 @@ import ./src/seeding
 import ./src/sweeping
 import ./src/units
 
-pub type Distance = accuracy.Distance
-
-pub type Positive = units.Positive
-
 // What the tester supplies.
 pub type Scheme = schemes.Scheme
 pub type Phrase = schemes.Phrase
 pub type Unit = units.Unit
 pub type Form = units.Form
 pub type Numeral = units.Numeral
+pub type Positive = units.Positive
 pub type Accuracy = accuracy.Accuracy
 pub type Rounding = accuracy.Rounding
 pub type Share = accuracy.Share
+pub type Distance = accuracy.Distance
 pub type Options = seeding.Options
 
 // What comes back.
