@@ -60,6 +60,7 @@ pub fn check<E>(
   format: fn(Int) -> Text fails E,
   options: Options = Options {},
 ) -> Report fails BadScheme | Unfinished | E {
+  claim (fails BadScheme) == not scheme.is_valid()
   claim if succeeds { guarantees.is_faithful(scheme, result) }
   claim if fails Unfinished(stop) { guarantees.is_faithful(scheme, stop.report) }
   claim if succeeds {
@@ -87,6 +88,8 @@ pub fn check<E>(
 
 // Returns the exact quantity that a check would read this label as.
 pub fn read_label(scheme: Scheme, label: Str) -> Quantity fails BadScheme | Unreadable {
+  claim (fails BadScheme) == not scheme.is_valid()
+
   scheme.validate()
   reading.read_label(scheme, label).quantity
 }

@@ -51,6 +51,8 @@ pub fn Scheme.rank_of(self, word: Str) -> Size? { @units.find_where(unit => unit
 
 // Fails if the scheme leaves it unclear what a label means, or which unit comes next.
 pub fn Scheme.validate(self) fails BadScheme {
+  claim succeeds == @is_valid()
+
   if @units.is_empty() { fail :no_units }
   if @decimal_mark.is_empty() or @group_mark.is_empty() or @decimal_mark == @group_mark {
     fail :unclear_marks
@@ -113,4 +115,45 @@ pub fn Scheme.powers(base: Int, symbols: [Str]) -> Scheme {
   require symbols.is_empty() or base.checked_pow(symbols.size - 1) is not none
 
   Scheme { units: List.filled_by(symbols.size, at => Unit.symbol(symbols[at], base.pow(at))) }
+}
+
+// The claims are written in terms of these definitions.
+
+pub spec fn Scheme.is_valid(self) -> Bool {
+  @has_sound_units()
+    and @has_clear_marks()
+    and @has_clear_words()
+    and (if @clock_ends_in is some(word) {
+      any unit in @units { unit.is_called(word) }
+    })
+    and every i in 0..@phrases.size {
+      every j in 0..i { @phrases[j].label != @phrases[i].label }
+    }
+}
+
+pub spec fn Scheme.has_sound_units(self) -> Bool {
+  @units.size > 0 and (every unit in @units { unit.forms.size > 0 }) and every i in 0..@units.size {
+    every j in 0..i { @units[j].size < @units[i].size }
+  }
+}
+
+spec fn Scheme.has_clear_marks(self) -> Bool {
+  @decimal_mark.size > 0
+    and @group_mark.size > 0
+    and @decimal_mark != @group_mark
+    and has_no_digit(@decimal_mark)
+    and has_no_digit(@group_mark)
+    and every separator in @separators { has_no_digit(separator) }
+}
+
+spec fn Scheme.has_clear_words(self) -> Bool {
+  every i, unit in @units {
+    every form in unit.forms {
+      has_no_digit(form.word) and every j in 0..i { not @units[j].is_called(form.word) }
+    }
+  }
+}
+
+spec fn has_no_digit(text: [u8]) -> Bool {
+  every byte in text { not '0' <= byte <= '9' }
 }

@@ -35,7 +35,15 @@ pub fn Unit.noun(singular: Str, plural: Str, size: Positive) -> Unit {
   }
 }
 
-pub fn Unit.has_word(self, word: Str) -> Bool { @forms.any(form => form.word == word) }
+pub fn Unit.has_word(self, word: Str) -> Bool {
+  claim result == @is_called(word)
+
+  @forms.any(form => form.word == word)
+}
+
+pub spec fn Unit.is_called(self, word: [u8]) -> Bool {
+  any form in @forms { form.word == word }
+}
 
 fn is_any_number(_numeral: Numeral) -> Bool { true }
 fn is_one(numeral: Numeral) -> Bool { numeral.whole.to_int() == 1 and numeral.decimals.is_empty() }
