@@ -61,6 +61,7 @@ pub fn check<E>(
   options: Options = Options {},
 ) -> Report fails BadScheme | Unfinished | E {
   claim (fails BadScheme) == not scheme.is_valid()
+  claim if succeeds or fails Unfinished(_) { guarantees.probes_around_landmarks(scheme, options) }
   claim if succeeds { guarantees.is_faithful(scheme, result) }
   claim if fails Unfinished(stop) { guarantees.is_faithful(scheme, stop.report) }
   claim if succeeds {

@@ -3,7 +3,8 @@
 import ./judging { Finding, meaning, reads_as_less }
 import ./reports { Report }
 import ./schemes { Scheme }
-import ./sweeping { Run, Transition, call_formatter, covers, spans, was_given }
+import ./seeding { Options, is_near_landmark }
+import ./sweeping { Run, Transition, call_formatter, covers, spans, was_given, was_probed }
 
 pub spec fn is_real(change: Transition) -> Bool {
   change.before.input + 1 == change.after.input
@@ -15,6 +16,16 @@ pub spec fn is_real(change: Transition) -> Bool {
 // The runs go from one end of the range to the other, with no gap.
 pub spec fn fills(runs: [Run], from: Int, to: Int) -> Bool {
   spans(runs, from, to) and every at in 1..runs.size { runs[at - 1].last + 1 == runs[at].first }
+}
+
+// Every input near a landmark was probed, which is all of them if the radius is half the range.
+pub spec fn probes_around_landmarks(scheme: Scheme, options: Options) -> Bool {
+  every input in options.from..=options.to {
+    if is_near_landmark(scheme, options, input)
+        or options.radius >= (options.to - options.from) / 2 {
+      was_probed(input)
+    }
+  }
 }
 
 pub spec fn is_faithful(scheme: Scheme, report: Report) -> Bool {

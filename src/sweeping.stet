@@ -24,6 +24,10 @@ pub fn sweep<E>(seeds: [Int], max_transitions: Size, format: fn(Int) -> Text fai
 
   claim if succeeds and seeds.size > 0 { spans(result.runs, seeds[0], seeds[seeds.size - 1]) }
   claim if succeeds {
+    every seed in seeds { was_probed(seed) }
+  }
+
+  claim if succeeds {
     every run in result.runs {
       was_given(run.first, run.label) and was_given(run.last, run.label)
     }
@@ -36,6 +40,7 @@ pub fn sweep<E>(seeds: [Int], max_transitions: Size, format: fn(Int) -> Text fai
   var found = Sweep {}
   for at, seed in seeds {
     invariant are_in_order(found.runs) and touch(found.runs, max_transitions)
+    invariant every done in 0..at { was_probed(seeds[done]) }
     invariant if at == 0 {
       found.runs.size == 0
     } else {
@@ -135,6 +140,10 @@ pub fn transitions_between(runs: [Run]) -> List<Transition> {
 // The formatter was called with this input, and returned this label.
 pub spec fn was_given(input: Int, label: Str) -> Bool {
   any call_formatter(probed, _) returned answer { probed == input and answer == label }
+}
+
+pub spec fn was_probed(input: Int) -> Bool {
+  any call_formatter(probed, _) returned _ { probed == input }
 }
 
 // The runs rise without overlapping, and neighbors have different labels.
