@@ -1,7 +1,8 @@
 // Reads a label back into the exact quantity that it shows. Reading doesn't judge, so "1 hours" and
 // "1000 KB" both read.
 
-import big { Integer }
+import big { Nat }
+import ./grammar
 import ./quantity { Quantity, shifted }
 import ./schemes { Phrase, Scheme }
 import ./units { Numeral }
@@ -45,6 +46,8 @@ const minus_signs: List<Text> = ["-", "\u{2212}"]
 const spaces: List<Text> = [" ", "\u{a0}", "\u{202f}"]
 
 pub fn read_label(scheme: Scheme, label: Str) -> Reading fails Unreadable {
+  claim if succeeds { grammar.adds_up(scheme, result) }
+
   if scheme.phrases.first_where(phrase => phrase.label == label) is some(phrase) {
     return Reading { quantity: Quantity.from_int(phrase.amount), shape: :phrase(phrase) }
   }
@@ -63,14 +66,29 @@ pub fn read_label(scheme: Scheme, label: Str) -> Reading fails Unreadable {
 
 // The number times its unit's size, whatever the label's sign.
 pub fn Part.amount(self, scheme: Scheme) -> Quantity {
+  claim result.digits.value() == grammar.scaled_amount(scheme, self)
+  claim result.places == @numeral.decimals.size
+
   digits = @numeral.whole + @numeral.decimals
-  number = Integer.parse_decimal(digits, digits.size) else panic("a numeral is made of digits")
-  Quantity { digits: number.mul_int(scheme.units[@rank].size), places: @numeral.decimals.size }
+  number = Nat.parse_decimal(digits, digits.size) else panic("a numeral is made of digits")
+  Quantity {
+    digits: number.to_integer().mul_int(scheme.units[@rank].size),
+    places: @numeral.decimals.size,
+  }
 }
 
 fn total(scheme: Scheme, parts: [Part]) -> Quantity fails Unreadable {
+  claim if succeeds {
+    grammar.is_total(scheme, parts, result.digits.value(), result.places)
+  }
+
+  claim if succeeds { result.digits.value() >= 0 }
+
   var sum = Quantity.from_int(0)
   for at, part in parts {
+    invariant grammar.is_total(scheme, parts[..at], sum.digits.value(), sum.places)
+    invariant sum.digits.value() >= 0
+
     // Otherwise "1 500" would read as 501, and "1.5h 30m" as two hours.
     if at > 0 and part.rank >= parts[at - 1].rank { fail :units_out_of_order }
     if sum.places > 0 { fail :decimals_before_last_unit }
@@ -82,6 +100,8 @@ fn total(scheme: Scheme, parts: [Part]) -> Quantity fails Unreadable {
 }
 
 fn read_parts(scheme: Scheme, text: Str) -> List<Part> fails Unreadable {
+  claim if succeeds { result.size > 0 and grammar.are_parts(scheme, result) }
+
   var parts = List<Part>(), rest = text
   loop {
     (numeral, after) = read_numeral(scheme, rest)
@@ -106,6 +126,8 @@ fn named_part(scheme: Scheme, numeral: Numeral, tail: Str, endings: [Text]) -> P
 }
 
 fn read_clock(scheme: Scheme, text: Str, last_rank: Size) -> List<Part> fails Unreadable {
+  claim if succeeds { result.size > 0 and grammar.are_parts(scheme, result) }
+
   fields = text.split(':').list()
   if last_rank + fields.size > scheme.units.size { fail :bad_clock }
   var parts = List<Part>()
@@ -122,6 +144,8 @@ fn read_clock(scheme: Scheme, text: Str, last_rank: Size) -> List<Part> fails Un
 
 // Returns the number at the start of the text, and what follows it.
 fn read_numeral(scheme: Scheme, text: Str) -> (Numeral, Str) fails Unreadable {
+  claim if succeeds { grammar.is_numeral(result.0) }
+
   (first_group, after) = digits_after("", text) else fail :no_number
   var numeral = Numeral { whole: first_group }, rest = after
   while digits_after(scheme.group_mark, rest) is some((group, after_group)) {
@@ -139,6 +163,10 @@ const digit_set = ascii_set("0123456789")
 
 // If the text starts with the mark and some digits, returns those digits and what follows them.
 fn digits_after(mark: Str, text: Str) -> (Str, Str)? {
+  claim if result is some((digits, after)) {
+    digits.size > 0 and grammar.are_digits(digits) and text == mark + digits + after
+  }
+
   rest = try text.strip_prefix(mark)
   end = rest.skip(0, digit_set)
   if end == 0 { none } else { (rest[..end], rest[end..]) }
