@@ -5,6 +5,21 @@ import ./reading { Part, Reading }
 import ./schemes { Scheme }
 import ./units { Numeral }
 
+// The reading accounts for every byte of the label, and has the label's sign.
+pub spec fn is_spelled_by(scheme: Scheme, reading: Reading, label: [u8]) -> Bool {
+  digits = reading.quantity.digits.value()
+  match reading.shape {
+    :phrase(phrase) => scheme.phrases.has(phrase) and phrase.label == label
+    :parts(parts) => (every phrase in scheme.phrases { phrase.label != label })
+      and spells(scheme, label[sign_size(label)..], parts)
+      and if sign_size(label) > 0 { digits <= 0 } else { digits >= 0 }
+  }
+}
+
+pub spec fn sign_size(label: [u8]) -> Int {
+  if label.starts_with("-") { 1 } else if label.starts_with("\u{2212}") { 3 } else { 0 }
+}
+
 // The reading's quantity is its phrase's amount, or the sum of its parts with either sign.
 pub spec fn adds_up(scheme: Scheme, reading: Reading) -> Bool {
   digits = reading.quantity.digits.value()
@@ -47,4 +62,86 @@ pub spec fn is_numeral(numeral: Numeral) -> Bool {
 
 pub spec fn are_digits(text: [u8]) -> Bool {
   every byte in text { '0' <= byte <= '9' }
+}
+
+pub spec fn spells(scheme: Scheme, text: [u8], parts: [Part]) -> Bool {
+  opaque
+  spells_clock(scheme, text.parts(':'), parts) or spells_parts(scheme, text, parts, [""])
+}
+
+pub spec fn spells_clock(scheme: Scheme, fields: [[u8]], parts: [Part]) -> Bool {
+  word = scheme.clock_ends_in else return false
+  last = parts.last() else return false
+  is_word_for(scheme, word, last.rank)
+    and 2 <= fields.size
+    and fields.size == parts.size
+    and every at, part in parts {
+      spells_number(scheme, fields[at], part.numeral)
+        and (at == 0 or part.numeral.whole.size >= 2)
+        and part.rank == last.rank + parts.size - 1 - at
+        and part.word is none
+    }
+}
+
+// A separator follows each part but the last, which has one of the endings.
+pub spec fn spells_parts(scheme: Scheme, text: [u8], parts: [Part], endings: [Text]) -> Bool {
+  decreases parts.size
+
+  last = parts.last() else return text.size == 0
+  any cut in 0..=text.size {
+    spells_parts(scheme, text[..cut], parts[..parts.size - 1], scheme.separators)
+      and spells_part(scheme, text[cut..], last, endings)
+  }
+}
+
+spec fn spells_part(scheme: Scheme, text: [u8], part: Part, endings: [Text]) -> Bool {
+  any cut in 0..=text.size {
+    spells_number(scheme, text[..cut], part.numeral)
+      and spells_unit(scheme, text[cut..], part, endings)
+  }
+}
+
+pub spec fn spells_unit(scheme: Scheme, text: [u8], part: Part, endings: [Text]) -> Bool {
+  word = part.word else return false
+  is_word_for(scheme, word, part.rank) and any ending in endings {
+    tail = word + ending
+    text == tail or text == " " + tail or text == "\u{a0}" + tail or text == "\u{202f}" + tail
+  }
+}
+
+pub spec fn is_word_for(scheme: Scheme, word: [u8], rank: Int) -> Bool {
+  scheme.units.get(rank) is some(unit) and unit.is_called(word)
+}
+
+pub spec fn spells_number(scheme: Scheme, text: [u8], numeral: Numeral) -> Bool {
+  fraction = if numeral.decimals.size > 0 { scheme.decimal_mark + numeral.decimals } else { "" }
+  text == numeral.whole + fraction or text == in_threes(numeral.whole, scheme.group_mark) + fraction
+}
+
+pub spec fn in_threes(digits: [u8], mark: [u8]) -> [u8] {
+  decreases digits.size
+
+  cut = digits.size - 3
+  if cut <= 0 { digits } else { in_threes(digits[..cut], mark) + mark + digits[cut..] }
+}
+
+pub proof fn spells_one_more(
+  scheme: Scheme,
+  done: [u8],
+  parts: [Part],
+  number: [u8],
+  unit: [u8],
+  part: Part,
+  endings: [Text],
+) {
+  require spells_parts(scheme, done, parts, scheme.separators)
+  require spells_number(scheme, number, part.numeral), spells_unit(scheme, unit, part, endings)
+  claim spells_parts(scheme, done + number + unit, parts + [part], endings)
+
+  prove (number + unit)[..number.size] == number and (number + unit)[number.size..] == unit
+  prove spells_part(scheme, number + unit, part, endings)
+
+  text = done + number + unit
+  prove text[..done.size] == done and text[done.size..] == number + unit
+  prove (parts + [part])[..parts.size] == parts
 }

@@ -45,23 +45,33 @@ pub Unreadable is Shown {
 const minus_signs: List<Text> = ["-", "\u{2212}"]
 const spaces: List<Text> = [" ", "\u{a0}", "\u{202f}"]
 
+const no_separator: List<Text> = [""]
+
 pub fn read_label(scheme: Scheme, label: Str) -> Reading fails Unreadable {
   claim if succeeds { grammar.adds_up(scheme, result) }
+  claim if succeeds { grammar.is_spelled_by(scheme, result, label) }
 
   if scheme.phrases.first_where(phrase => phrase.label == label) is some(phrase) {
     return Reading { quantity: Quantity.from_int(phrase.amount), shape: :phrase(phrase) }
   }
 
   unsigned = without_prefix(label, minus_signs)
-  parts = if scheme.clock_ends_in is some(word) and unsigned.has(':') {
-    read_clock(scheme, unsigned, scheme.rank_of(word) else panic("the scheme was validated"))
-  } else {
-    read_parts(scheme, unsigned)
-  }
-
+  prove unsigned == label[grammar.sign_size(label)..]
+  parts = read_unsigned(scheme, unsigned)
   var quantity = total(scheme, parts)
   if unsigned.size < label.size { quantity.digits = quantity.digits.neg() }
   Reading { quantity, shape: :parts(parts) }
+}
+
+fn read_unsigned(scheme: Scheme, text: Str) -> List<Part> fails Unreadable {
+  claim if succeeds { result.size > 0 and grammar.are_parts(scheme, result) }
+  claim if succeeds { grammar.spells(scheme, text, result) }
+
+  if scheme.clock_ends_in is some(word) and text.has(':') {
+    read_clock(scheme, text, scheme.rank_of(word) else panic("the scheme was validated"))
+  } else {
+    read_parts(scheme, text)
+  }
 }
 
 // The number times its unit's size, whatever the label's sign.
@@ -101,21 +111,36 @@ fn total(scheme: Scheme, parts: [Part]) -> Quantity fails Unreadable {
 
 fn read_parts(scheme: Scheme, text: Str) -> List<Part> fails Unreadable {
   claim if succeeds { result.size > 0 and grammar.are_parts(scheme, result) }
+  claim if succeeds { grammar.spells_parts(scheme, text, result, [""]) }
 
   var parts = List<Part>(), rest = text
+  spec var done: [u8] = []
   loop {
+    invariant text == done + rest and grammar.spells_parts(scheme, done, parts, scheme.separators)
+
     (numeral, after) = read_numeral(scheme, rest)
+    spec number = rest[..rest.size - after.size]
     end = after.find_in(digit_set) else after.size
-    tail = without_prefix(after[..end], spaces)
     rest = after[end..]
-    if rest.is_empty() { return parts + [named_part(scheme, numeral, tail, [""])] }
-    parts.push(named_part(scheme, numeral, tail, scheme.separators))
+    endings: [Text] = if rest.is_empty() { no_separator } else { scheme.separators }
+    part = named_part(scheme, numeral, without_prefix(after[..end], spaces), endings)
+    proof grammar.spells_one_more(scheme, done, parts, number, after[..end], part, endings)
+    spec done = done + number + after[..end]
+    parts.push(part)
+    if rest.is_empty() { return parts }
   }
 }
 
 // The tail is all that lies between this number and the next: a word, and then one of the endings.
 fn named_part(scheme: Scheme, numeral: Numeral, tail: Str, endings: [Text]) -> Part
     fails Unreadable {
+  claim if succeeds {
+    result.numeral == numeral
+      and result.word is some(word)
+      and grammar.is_word_for(scheme, word, result.rank)
+      and any ending in endings { tail == word + ending }
+  }
+
   for ending in endings {
     word = tail.strip_suffix(ending) else continue
     rank = scheme.rank_of(word) else continue
@@ -127,6 +152,15 @@ fn named_part(scheme: Scheme, numeral: Numeral, tail: Str, endings: [Text]) -> P
 
 fn read_clock(scheme: Scheme, text: Str, last_rank: Size) -> List<Part> fails Unreadable {
   claim if succeeds { result.size > 0 and grammar.are_parts(scheme, result) }
+  claim if succeeds {
+    fields = text.parts(':')
+    fields.size == result.size and every at, part in result {
+      grammar.spells_number(scheme, fields[at], part.numeral)
+        and (at == 0 or part.numeral.whole.size >= 2)
+        and part.rank == last_rank + result.size - 1 - at
+        and part.word is none
+    }
+  }
 
   fields = text.split(':').list()
   if last_rank + fields.size > scheme.units.size { fail :bad_clock }
@@ -145,10 +179,20 @@ fn read_clock(scheme: Scheme, text: Str, last_rank: Size) -> List<Part> fails Un
 // Returns the number at the start of the text, and what follows it.
 fn read_numeral(scheme: Scheme, text: Str) -> (Numeral, Str) fails Unreadable {
   claim if succeeds { grammar.is_numeral(result.0) }
+  claim if succeeds {
+    end = text.size - result.1.size
+    end > 0 and text[end..] == result.1 and grammar.spells_number(scheme, text[..end], result.0)
+  }
 
   (first_group, after) = digits_after("", text) else fail :no_number
   var numeral = Numeral { whole: first_group }, rest = after
   while digits_after(scheme.group_mark, rest) is some((group, after_group)) {
+    invariant if first_group.size > 3 {
+      text == numeral.whole + rest
+    } else {
+      text == grammar.in_threes(numeral.whole, scheme.group_mark) + rest
+    }
+
     // Otherwise "1,5 KB", with the wrong decimal mark, would read as 15 KB.
     if first_group.size > 3 or group.size != 3 { fail :bad_grouping }
     numeral.whole += group
