@@ -1,10 +1,11 @@
 // What a check guarantees, in terms of the calls that it made to the formatter. None of this runs.
 
-import ./judging { Finding, meaning, reads_as_less }
+import ./judging { Finding }
 import ./reports { Report }
 import ./schemes { Scheme }
 import ./seeding { Options, is_near_landmark }
 import ./sweeping { Run, Transition, call_formatter, covers, spans, was_given, was_probed }
+import ./verdicts { is_deserved, meaning, reads_as_less }
 
 pub spec fn is_real(change: Transition) -> Bool {
   change.before.input + 1 == change.after.input
@@ -33,6 +34,7 @@ pub spec fn is_faithful(scheme: Scheme, report: Report) -> Bool {
     and flags_every_unreadable(scheme, report)
     and flags_every_backward_step(scheme, report)
     and names_real_inputs(report)
+    and has_only_true_faults(scheme, report)
 }
 
 spec fn has_every_probe(report: Report) -> Bool {
@@ -66,6 +68,15 @@ spec fn names_real_inputs(report: Report) -> Bool {
   every finding in report.findings {
     was_given(finding.run.first, finding.run.label)
       and was_given(finding.run.last, finding.run.label)
+  }
+}
+
+spec fn has_only_true_faults(scheme: Scheme, report: Report) -> Bool {
+  every finding in report.findings {
+    finding.faults.size > 0 and every fault in finding.faults {
+      is_deserved(scheme, finding.run, fault)
+        and if fault is :backward_step(earlier) { was_given(earlier.input, earlier.label) }
+    }
   }
 }
 

@@ -4,7 +4,8 @@ import ./faults { Fault }
 import ./quantity { Quantity, is_less }
 import ./reading { Parts, Reading, read_label }
 import ./schemes { Scheme }
-import ./sweeping { Probe, Run }
+import ./sweeping { Probe, Run, are_in_order }
+import ./verdicts { is_deserved, meaning, reads_as_less }
 import ./wording { wording_faults }
 
 // An offending label, the inputs that produce it, and all that's wrong with it.
@@ -25,6 +26,10 @@ data Peak { probe: Probe, quantity: Quantity }
 // Returns a finding for each run that has a fault. The runs must be in the order of their inputs.
 pub fn judge(scheme: Scheme, runs: [Run]) -> List<Finding> {
   claim every finding in result { runs.has(finding.run) }
+  claim if are_in_order(runs) {
+    every finding in result { is_fair(scheme, runs, finding) }
+  }
+
   claim every run in runs {
     if meaning(scheme, run.label) is none { flags_unreadable(result, run) }
   }
@@ -39,6 +44,14 @@ pub fn judge(scheme: Scheme, runs: [Run]) -> List<Finding> {
 
   var findings = List<Finding>(), peak: Peak? = none
   for done, run in runs {
+    invariant if peak is some(highest) {
+      highest.is_true(scheme) and ends_a_run(highest.probe, runs[..done])
+    }
+
+    invariant if are_in_order(runs) {
+      every finding in findings { is_fair(scheme, runs, finding) }
+    }
+
     invariant every at in 0..done { is_under(peak, meaning(scheme, runs[at].label)) }
     invariant every at in 0..done {
       if meaning(scheme, runs[at].label) is none { flags_unreadable(findings, runs[at]) }
@@ -61,15 +74,29 @@ pub fn judge(scheme: Scheme, runs: [Run]) -> List<Finding> {
 
 fn judge_run(scheme: Scheme, run: Run, edit peak: Peak?) -> List<Fault> {
   claim if meaning(scheme, run.label) is none { result.any(fault => fault is :unreadable(_)) }
+  spec is_peak_earlier = if old peak is some(highest) {
+    highest.is_true(scheme) and highest.probe.input < run.first
+  }
+
+  claim if is_peak_earlier {
+    every fault in result { is_deserved(scheme, run, fault) }
+  }
+
+  claim every fault in result {
+    if fault is :backward_step(earlier) { earlier == (old peak)?.probe }
+  }
+
+  claim peak == old peak
+    or (peak is some(highest) and highest.is_true(scheme) and ends_a_run(highest.probe, [run]))
   claim is_under(peak, meaning(scheme, run.label))
-  claim every earlier: Quantity {
+  claim every earlier: Reading {
     if is_under(old peak, earlier) { is_under(peak, earlier) }
   }
 
-  claim every earlier: Quantity {
+  claim every earlier: Reading {
     if is_under(old peak, earlier)
         and meaning(scheme, run.label) is some(shown)
-        and is_less(shown, earlier) {
+        and is_less(shown.quantity, earlier.quantity) {
       result.any(fault => fault is :backward_step(_))
     }
   }
@@ -87,6 +114,8 @@ fn judge_run(scheme: Scheme, run: Run, edit peak: Peak?) -> List<Fault> {
 
 // The faults that don't depend on any other run.
 fn own_faults(scheme: Scheme, reading: Reading, run: Run) -> List<Fault> {
+  claim every fault in result { fault is not :unreadable(_) | :backward_step(_) }
+
   match reading.shape {
     :parts(parts) =>
       wording_faults(scheme, parts) + accuracy_faults(scheme, parts, reading.quantity, run)
@@ -114,16 +143,6 @@ fn accuracy_faults(scheme: Scheme, parts: Parts, quantity: Quantity, run: Run) -
 
 // The claims are written in terms of these definitions.
 
-// What the label reads as, or none if it's unreadable.
-pub fn meaning(scheme: Scheme, label: Str) -> Quantity? {
-  reading = read_label(scheme, label) catch _ { return none }
-  reading.quantity
-}
-
-pub spec fn reads_as_less(scheme: Scheme, label: Str, other: Str) -> Bool {
-  meaning(scheme, label) is some(a) and meaning(scheme, other) is some(b) and is_less(a, b)
-}
-
 pub spec fn flags_unreadable(findings: [Finding], run: Run) -> Bool {
   any finding in findings {
     finding.run == run and finding.faults.any(fault => fault is :unreadable(_))
@@ -136,9 +155,25 @@ pub spec fn flags_backward(findings: [Finding], run: Run) -> Bool {
   }
 }
 
-// The quantity, if there is one, is no more than the peak.
-spec fn is_under(peak: Peak?, quantity: Quantity?) -> Bool {
-  if quantity is some(shown) {
-    peak is some(highest) and not is_less(highest.quantity, shown)
+// The reading, if there is one, is no more than the peak.
+spec fn is_under(peak: Peak?, reading: Reading?) -> Bool {
+  if reading is some(shown) {
+    peak is some(highest) and not is_less(highest.quantity, shown.quantity)
   }
+}
+
+spec fn Peak.is_true(self, scheme: Scheme) -> Bool {
+  meaning(scheme, @probe.label) is some(reading) and reading.quantity == @quantity
+}
+
+// The finding has a fault, each one is deserved, and any earlier probe that it names ends a run.
+pub spec fn is_fair(scheme: Scheme, runs: [Run], finding: Finding) -> Bool {
+  finding.faults.size > 0 and every fault in finding.faults {
+    is_deserved(scheme, finding.run, fault)
+      and if fault is :backward_step(earlier) { ends_a_run(earlier, runs) }
+  }
+}
+
+spec fn ends_a_run(probe: Probe, runs: [Run]) -> Bool {
+  any run in runs { run.last == probe.input and run.label == probe.label }
 }
