@@ -16,8 +16,7 @@ pub data Share { parts: Int, per: Int } where 0 <= parts <= per and per >= 1
 
 pub type Distance = Int where it >= 0
 
-// A label has to keep every promise that isn't none. The inputs that a label is accurate for always
-// form one unbroken range, which is why only the two ends of a run need judging.
+// A label has to keep every promise that isn't none.
 pub data Accuracy {
   rounding: Rounding? = :nearest,
 
@@ -91,4 +90,66 @@ pub spec fn Accuracy.keeps_limits(self, shown: Quantity, input: Int) -> Bool {
     and if @max_relative_error is some(share) {
       error * share.per <= (input * scale).abs() * share.parts
     }
+}
+
+// The inputs that a label is accurate for form one unbroken range, which is why only the two ends
+// of a run need judging.
+
+pub proof fn rounding_has_no_gap(
+  promise: Accuracy,
+  shown: Quantity,
+  unit_size: Int,
+  first: Int,
+  input: Int,
+  last: Int,
+) {
+  // A label that showed part of a step could be a truncation of inputs on both sides of zero.
+  require shown.digits.value() == 0 or shown.digits.value().abs() >= unit_size
+  require first <= input <= last
+  claim if promise.keeps_rounding(shown, unit_size, first)
+      and promise.keeps_rounding(shown, unit_size, last) {
+    promise.keeps_rounding(shown, unit_size, input)
+  }
+
+  label = shown.digits.value()
+  scale = power(10, shown.places)
+  trimmed = power(10, Int(promise.decimals) - shown.places)
+  prove first * scale <= input * scale <= last * scale
+  prove (label - last * scale) * trimmed
+    <= (label - input * scale) * trimmed
+    <= (label - first * scale) * trimmed
+}
+
+pub proof fn limits_have_no_gap(
+  promise: Accuracy,
+  shown: Quantity,
+  first: Int,
+  input: Int,
+  last: Int,
+) {
+  require first <= input <= last
+  claim if promise.keeps_limits(shown, first) and promise.keeps_limits(shown, last) {
+    promise.keeps_limits(shown, input)
+  }
+
+  scale = power(10, shown.places)
+  prove first * scale <= input * scale <= last * scale
+  if promise.max_relative_error is some(share) {
+    share_has_no_gap(share, shown.digits.value(), first * scale, input * scale, last * scale)
+  }
+}
+
+proof fn share_has_no_gap(share: Share, label: Int, first: Int, truth: Int, last: Int) {
+  require first <= truth <= last
+  claim if (label - first).abs() * share.per <= first.abs() * share.parts
+      and (label - last).abs() * share.per <= last.abs() * share.parts {
+    (label - truth).abs() * share.per <= truth.abs() * share.parts
+  }
+
+  prove first * (share.per - share.parts)
+    <= truth * (share.per - share.parts)
+    <= last * (share.per - share.parts)
+  prove first * (share.per + share.parts)
+    <= truth * (share.per + share.parts)
+    <= last * (share.per + share.parts)
 }

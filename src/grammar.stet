@@ -145,3 +145,37 @@ pub proof fn spells_one_more(
   prove text[..done.size] == done and text[done.size..] == number + unit
   prove (parts + [part])[..parts.size] == parts
 }
+
+// A label that doesn't read as zero comes to at least one step of its last digit.
+pub proof fn is_zero_or_a_step(scheme: Scheme, parts: [Part], digits: Int, places: Int) {
+  require scheme.has_sound_units(), parts.size > 0
+  require are_parts(scheme, parts), is_total(scheme, parts, digits, places)
+  claim digits == 0 or digits >= scheme.units[parts[parts.size - 1].rank].size
+
+  last = parts[parts.size - 1]
+  step = scheme.units[last.rank].size
+  last_rank_is_lowest(parts)
+  prove every part in parts {
+    scaled_amount(scheme, part) == 0 or scaled_amount(scheme, part) >= step
+  } by {
+    prove scheme.units[part.rank].size >= step
+  }
+
+  sum_is_zero_or_a_step(scheme, parts[..parts.size - 1], step)
+}
+
+proof fn last_rank_is_lowest(parts: [Part]) {
+  require every at in 1..parts.size { parts[at - 1].rank > parts[at].rank }
+  claim every part in parts { part.rank >= parts[parts.size - 1].rank }
+
+  if parts.size > 1 { last_rank_is_lowest(parts[..parts.size - 1]) }
+}
+
+proof fn sum_is_zero_or_a_step(scheme: Scheme, parts: [Part], step: Int) {
+  require every part in parts {
+    scaled_amount(scheme, part) == 0 or scaled_amount(scheme, part) >= step
+  }
+
+  spec sum = parts.sum(part => scaled_amount(scheme, part))
+  claim sum >= 0 and (sum == 0 or sum >= step)
+}
