@@ -1,11 +1,11 @@
 // What a check guarantees, in terms of the calls that it made to the formatter. None of this runs.
 
-import ./judging { Finding }
+import ./judging { Finding, flags_own_faults }
 import ./reports { Report }
 import ./schemes { Scheme }
 import ./seeding { Options, is_near_landmark }
 import ./sweeping { Run, Transition, call_formatter, covers, spans, was_given, was_probed }
-import ./verdicts { is_deserved, meaning, reads_as_less }
+import ./verdicts { is_deserved, is_inaccurate, is_misleading, meaning, reads_as_less }
 
 pub spec fn is_real(change: Transition) -> Bool {
   change.before.input + 1 == change.after.input
@@ -33,6 +33,8 @@ pub spec fn is_faithful(scheme: Scheme, report: Report) -> Bool {
   has_every_probe(report)
     and flags_every_unreadable(scheme, report)
     and flags_every_backward_step(scheme, report)
+    and flags_every_broken_promise(scheme, report)
+    and (every run in report.runs { flags_own_faults(scheme, report.findings, run) })
     and names_real_inputs(report)
     and has_only_true_faults(scheme, report)
 }
@@ -60,6 +62,24 @@ spec fn flags_every_backward_step(scheme: Scheme, report: Report) -> Bool {
             and finding.faults.any(fault => fault is :backward_step(_))
         }
       }
+    }
+  }
+}
+
+spec fn flags_every_broken_promise(scheme: Scheme, report: Report) -> Bool {
+  every call_formatter(input, _) returned label {
+    if meaning(scheme, label) is some(reading) {
+      (if is_misleading(scheme, reading, input) {
+        any finding in report.findings {
+          is_about(finding, input, label)
+            and finding.faults.any(fault => fault is :misleading_precision(_))
+        }
+      })
+        and if is_inaccurate(scheme, reading, input) {
+          any finding in report.findings {
+            is_about(finding, input, label) and finding.faults.any(fault => fault is :inaccurate(_))
+          }
+        }
     }
   }
 }

@@ -1,11 +1,12 @@
 // Turns the runs of a sweep into findings.
 
 import ./faults { Fault }
+import ./grammar
 import ./quantity { Quantity, is_less }
 import ./reading { Parts, Reading, read_label }
 import ./schemes { Scheme }
 import ./sweeping { Probe, Run, are_in_order }
-import ./verdicts { is_deserved, meaning, reads_as_less }
+import ./verdicts { has_own_faults, is_deserved, is_own_fault, meaning, reads_as_less }
 import ./wording { wording_faults }
 
 // An offending label, the inputs that produce it, and all that's wrong with it.
@@ -34,6 +35,10 @@ pub fn judge(scheme: Scheme, runs: [Run]) -> List<Finding> {
     if meaning(scheme, run.label) is none { flags_unreadable(result, run) }
   }
 
+  claim if scheme.has_sound_units() {
+    every run in runs { flags_own_faults(scheme, result, run) }
+  }
+
   claim every later in 0..runs.size {
     every earlier in 0..later {
       if reads_as_less(scheme, runs[later].label, runs[earlier].label) {
@@ -57,6 +62,10 @@ pub fn judge(scheme: Scheme, runs: [Run]) -> List<Finding> {
       if meaning(scheme, runs[at].label) is none { flags_unreadable(findings, runs[at]) }
     }
 
+    invariant if scheme.has_sound_units() {
+      every at in 0..done { flags_own_faults(scheme, findings, runs[at]) }
+    }
+
     invariant every later in 0..done {
       every earlier in 0..later {
         if reads_as_less(scheme, runs[later].label, runs[earlier].label) {
@@ -74,6 +83,10 @@ pub fn judge(scheme: Scheme, runs: [Run]) -> List<Finding> {
 
 fn judge_run(scheme: Scheme, run: Run, edit peak: Peak?) -> List<Fault> {
   claim if meaning(scheme, run.label) is none { result.any(fault => fault is :unreadable(_)) }
+  claim if scheme.has_sound_units() and meaning(scheme, run.label) is some(shown) {
+    has_own_faults(scheme, shown, run, result)
+  }
+
   spec is_peak_earlier = if old peak is some(highest) {
     highest.is_true(scheme) and highest.probe.input < run.first
   }
@@ -114,7 +127,12 @@ fn judge_run(scheme: Scheme, run: Run, edit peak: Peak?) -> List<Fault> {
 
 // The faults that don't depend on any other run.
 fn own_faults(scheme: Scheme, reading: Reading, run: Run) -> List<Fault> {
-  claim every fault in result { fault is not :unreadable(_) | :backward_step(_) }
+  claim every fault in result { is_own_fault(scheme, reading, run, fault) }
+  claim if scheme.has_sound_units() and grammar.adds_up(scheme, reading) {
+    has_own_faults(scheme, reading, run, result)
+  } by {
+    verdicts.ends_stand_for_the_run(scheme, reading, run)
+  }
 
   match reading.shape {
     :parts(parts) =>
@@ -146,6 +164,13 @@ fn accuracy_faults(scheme: Scheme, parts: Parts, quantity: Quantity, run: Run) -
 pub spec fn flags_unreadable(findings: [Finding], run: Run) -> Bool {
   any finding in findings {
     finding.run == run and finding.faults.any(fault => fault is :unreadable(_))
+  }
+}
+
+pub spec fn flags_own_faults(scheme: Scheme, findings: [Finding], run: Run) -> Bool {
+  reading = meaning(scheme, run.label) else return true
+  has_own_faults(scheme, reading, run, []) or any finding in findings {
+    finding.run == run and has_own_faults(scheme, reading, run, finding.faults)
   }
 }
 

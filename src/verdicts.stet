@@ -18,7 +18,28 @@ pub spec fn is_deserved(scheme: Scheme, run: Run, fault: Fault) -> Bool {
     :unreadable(_) => meaning(scheme, run.label) is none
     :backward_step(earlier) =>
       earlier.input < run.first and reads_as_less(scheme, run.label, earlier.label)
-    else => meaning(scheme, run.label) is not none
+    else =>
+      meaning(scheme, run.label) is some(reading) and is_own_fault(scheme, reading, run, fault)
+  }
+}
+
+// A fault that a readable label deserves whatever the other labels are.
+pub spec fn is_own_fault(scheme: Scheme, reading: Reading, run: Run, fault: Fault) -> Bool {
+  ends = [run.first, run.last]
+  match fault {
+    :misleading_precision(input) => ends.has(input) and is_misleading(scheme, reading, input)
+    :inaccurate(input) => ends.has(input) and is_inaccurate(scheme, reading, input)
+    :late_rollover(_) | :early_rollover(_) | :wrong_form(_) => true
+    :unreadable(_) | :backward_step(_) => false
+  }
+}
+
+// The faults leave out none of the label's own, for any input in the run.
+pub spec fn has_own_faults(scheme: Scheme, reading: Reading, run: Run, faults: [Fault]) -> Bool {
+  every input in run.first..=run.last {
+    (if is_misleading(scheme, reading, input) {
+      faults.any(fault => fault is :misleading_precision(_))
+    }) and if is_inaccurate(scheme, reading, input) { faults.any(fault => fault is :inaccurate(_)) }
   }
 }
 
@@ -46,15 +67,26 @@ spec fn promise_for(scheme: Scheme, parts: Parts) -> Accuracy {
   scheme.units.get(parts[0].rank)?.accuracy else scheme.accuracy
 }
 
-pub proof fn ends_stand_for_the_run(scheme: Scheme, reading: Reading, run: Run, input: Int) {
-  require scheme.has_sound_units(), grammar.adds_up(scheme, reading), run.first <= input <= run.last
-  claim if is_misleading(scheme, reading, input) {
-    is_misleading(scheme, reading, run.first) or is_misleading(scheme, reading, run.last)
+pub proof fn ends_stand_for_the_run(scheme: Scheme, reading: Reading, run: Run) {
+  require scheme.has_sound_units(), grammar.adds_up(scheme, reading)
+  claim every input in run.first..=run.last { ends_stand_for(scheme, reading, run, input) } by {
+    ends_stand_for_one(scheme, reading, run, input)
   }
+}
 
-  claim if is_inaccurate(scheme, reading, input) {
-    is_inaccurate(scheme, reading, run.first) or is_inaccurate(scheme, reading, run.last)
-  }
+// Any promise that the label breaks at this input, it also breaks at an end of the run.
+spec fn ends_stand_for(scheme: Scheme, reading: Reading, run: Run, input: Int) -> Bool {
+  (if is_misleading(scheme, reading, input) {
+    is_misleading(scheme, reading, run.first) or is_misleading(scheme, reading, run.last)
+  })
+    and if is_inaccurate(scheme, reading, input) {
+      is_inaccurate(scheme, reading, run.first) or is_inaccurate(scheme, reading, run.last)
+    }
+}
+
+proof fn ends_stand_for_one(scheme: Scheme, reading: Reading, run: Run, input: Int) {
+  require scheme.has_sound_units(), grammar.adds_up(scheme, reading), run.first <= input <= run.last
+  claim ends_stand_for(scheme, reading, run, input)
 
   if reading.shape is :parts(parts) {
     shown = reading.quantity
