@@ -80,6 +80,7 @@ pub fn check<E>(
   sweeping.Sweep { runs, probe_count } = sweeping.sweep(seeds, options.max_transitions, format)
   findings = judging.judge(scheme, runs)
   report = Report { runs, findings, probe_count }
+  proof guarantees.runs_stand_for_their_inputs(scheme, report)
   if not report.is_finished() {
     fail Unfinished { report, max_transitions: options.max_transitions }
   }

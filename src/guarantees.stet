@@ -68,19 +68,30 @@ spec fn flags_every_backward_step(scheme: Scheme, report: Report) -> Bool {
 
 spec fn flags_every_broken_promise(scheme: Scheme, report: Report) -> Bool {
   every call_formatter(input, _) returned label {
-    if meaning(scheme, label) is some(reading) {
-      (if is_misleading(scheme, reading, input) {
-        any finding in report.findings {
-          is_about(finding, input, label)
-            and finding.faults.any(fault => fault is :misleading_precision(_))
-        }
-      })
-        and if is_inaccurate(scheme, reading, input) {
-          any finding in report.findings {
-            is_about(finding, input, label) and finding.faults.any(fault => fault is :inaccurate(_))
-          }
-        }
+    flags_broken_promises(scheme, report, input, label)
+  }
+}
+
+spec fn flags_broken_promises(scheme: Scheme, report: Report, input: Int, label: Str) -> Bool {
+  opaque
+  reading = meaning(scheme, label) else return true
+  (if is_misleading(scheme, reading, input) {
+    any finding in report.findings {
+      is_about(finding, input, label)
+        and finding.faults.any(fault => fault is :misleading_precision(_))
     }
+  })
+    and if is_inaccurate(scheme, reading, input) {
+      any finding in report.findings {
+        is_about(finding, input, label) and finding.faults.any(fault => fault is :inaccurate(_))
+      }
+    }
+}
+
+pub proof fn runs_stand_for_their_inputs(scheme: Scheme, report: Report) {
+  require every run in report.runs { flags_own_faults(scheme, report.findings, run) }
+  claim every run in report.runs {
+    every input in run.first..=run.last { flags_broken_promises(scheme, report, input, run.label) }
   }
 }
 

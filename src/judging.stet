@@ -168,6 +168,7 @@ pub spec fn flags_unreadable(findings: [Finding], run: Run) -> Bool {
 }
 
 pub spec fn flags_own_faults(scheme: Scheme, findings: [Finding], run: Run) -> Bool {
+  opaque
   reading = meaning(scheme, run.label) else return true
   has_own_faults(scheme, reading, run, []) or any finding in findings {
     finding.run == run and has_own_faults(scheme, reading, run, finding.faults)

@@ -1,10 +1,11 @@
 // When a label deserves each fault, defined without the code that judges it. None of this runs.
 
+import big { power }
 import ./accuracy { Accuracy, limits_have_no_gap, rounding_has_no_gap }
 import ./faults { Fault }
 import ./grammar
 import ./quantity { is_less }
-import ./reading { Parts, Reading, read_label }
+import ./reading { Part, Parts, Reading, read_label }
 import ./schemes { Scheme }
 import ./sweeping { Run }
 
@@ -29,13 +30,19 @@ pub spec fn is_own_fault(scheme: Scheme, reading: Reading, run: Run, fault: Faul
   match fault {
     :misleading_precision(input) => ends.has(input) and is_misleading(scheme, reading, input)
     :inaccurate(input) => ends.has(input) and is_inaccurate(scheme, reading, input)
-    :late_rollover(_) | :early_rollover(_) | :wrong_form(_) => true
+    :late_rollover(_) | :early_rollover(_) | :wrong_form(_) =>
+      reading.shape is :parts(parts) and is_wording_fault(scheme, parts, fault)
     :unreadable(_) | :backward_step(_) => false
   }
 }
 
 // The faults leave out none of the label's own, for any input in the run.
 pub spec fn has_own_faults(scheme: Scheme, reading: Reading, run: Run, faults: [Fault]) -> Bool {
+  (if reading.shape is :parts(parts) { has_wording_faults(scheme, parts, faults) })
+    and has_accuracy_faults(scheme, reading, run, faults)
+}
+
+spec fn has_accuracy_faults(scheme: Scheme, reading: Reading, run: Run, faults: [Fault]) -> Bool {
   every input in run.first..=run.last {
     (if is_misleading(scheme, reading, input) {
       faults.any(fault => fault is :misleading_precision(_))
@@ -47,6 +54,66 @@ pub spec fn reads_as_less(scheme: Scheme, label: Str, other: Str) -> Bool {
   meaning(scheme, label) is some(a)
     and meaning(scheme, other) is some(b)
     and is_less(a.quantity, b.quantity)
+}
+
+pub spec fn is_wording_fault(scheme: Scheme, parts: [Part], fault: Fault) -> Bool {
+  any at, part in parts {
+    match fault {
+      :late_rollover(word) => is_late(scheme, parts, at) and names(scheme, word, part)
+      :early_rollover(word) => is_early(scheme, parts) and names(scheme, word, part)
+      :wrong_form(word) => has_wrong_form(scheme, part) and names(scheme, word, part)
+      else => false
+    }
+  }
+}
+
+pub spec fn has_wording_faults(scheme: Scheme, parts: [Part], faults: [Fault]) -> Bool {
+  (every at in 0..parts.size { has_faults_of_part(scheme, parts, at, faults) })
+    and if is_early(scheme, parts) { faults.any(fault => fault is :early_rollover(_)) }
+}
+
+pub spec fn has_faults_of_part(scheme: Scheme, parts: [Part], at: Int, faults: [Fault]) -> Bool {
+  part = parts.get(at) else return true
+  (if is_late(scheme, parts, at) {
+    faults.any(fault => fault is :late_rollover(word) and names(scheme, word, part))
+  })
+    and if has_wrong_form(scheme, part) {
+      faults.any(fault => fault is :wrong_form(word) and names(scheme, word, part))
+    }
+}
+
+// The part fills one of the unit before it, or reaches its limit, or with no limit, the next unit.
+spec fn is_late(scheme: Scheme, parts: [Part], at: Int) -> Bool {
+  part = parts.get(at) else return false
+  if parts.get(at - 1) is some(previous) and fills_unit(scheme, part, previous.rank) { return true }
+  limit = scheme.units.get(part.rank)?.limit else return fills_unit(scheme, part, part.rank + 1)
+  part_reaches(scheme, part, limit * scheme.units[part.rank].size)
+}
+
+spec fn is_early(scheme: Scheme, parts: [Part]) -> Bool {
+  parts is [only]
+    and only.rank > 0
+    and not fills_unit(scheme, only, only.rank)
+    and not scheme.allows_under_one
+}
+
+spec fn fills_unit(scheme: Scheme, part: Part, rank: Int) -> Bool {
+  scheme.units.get(rank) is some(unit) and part_reaches(scheme, part, unit.size)
+}
+
+pub spec fn part_reaches(scheme: Scheme, part: Part, amount: Int) -> Bool {
+  grammar.scaled_amount(scheme, part) >= amount * power(10, part.numeral.decimals.size)
+}
+
+spec fn has_wrong_form(scheme: Scheme, part: Part) -> Bool {
+  part.word is some(word)
+    and scheme.units.get(part.rank) is some(unit)
+    and every form in unit.forms { form.word != word or not form.suits(part.numeral) }
+}
+
+// A field of a clock has no word, so any word for its unit names it.
+spec fn names(scheme: Scheme, word: [u8], part: Part) -> Bool {
+  if part.word is some(own) { word == own } else { grammar.is_word_for(scheme, word, part.rank) }
 }
 
 // The digits aren't the promised rounding of the input. The label's last unit sets the precision.

@@ -5,10 +5,17 @@ import ./faults { Fault }
 import ./quantity { Quantity }
 import ./reading { Part }
 import ./schemes { Scheme }
+import ./verdicts
 
 pub fn wording_faults(scheme: Scheme, parts: [Part]) -> List<Fault> {
+  claim every fault in result { verdicts.is_wording_fault(scheme, parts, fault) }
+  claim verdicts.has_wording_faults(scheme, parts, result)
+
   var found = List<Fault>()
   for at, part in parts {
+    invariant every fault in found { verdicts.is_wording_fault(scheme, parts, fault) }
+    invariant every done in 0..at { verdicts.has_faults_of_part(scheme, parts, done, found) }
+
     should_carry = at > 0 and reaches(scheme, part, 1, parts[at - 1].rank)
     if should_carry or is_over_limit(scheme, part) {
       found.push(:late_rollover(unit_name(scheme, part)))
@@ -32,6 +39,9 @@ fn is_over_limit(scheme: Scheme, part: Part) -> Bool {
 
 // Whether the part amounts to at least this many of the unit with that rank.
 fn reaches(scheme: Scheme, part: Part, count: Int, rank: Size) -> Bool {
+  claim rank < scheme.units.size
+    and result == verdicts.part_reaches(scheme, part, count * scheme.units[rank].size)
+
   threshold = Quantity { digits: Integer.from_int(count).mul_int(scheme.units[rank].size) }
   not part.amount(scheme).is_less_than(threshold)
 }
