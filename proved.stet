@@ -10,5 +10,7 @@ pub port AnyFormatter {
 }
 
 pub fn check_any_formatter(scheme: Scheme, options: Options) -> Report {
+  claim terminates
+
   labelcheck.check(scheme, input => AnyFormatter.format(input), options)
 }

@@ -116,6 +116,7 @@ fn read_parts(scheme: Scheme, text: Str) -> List<Part> fails Unreadable {
   var parts = List<Part>(), rest = text
   spec var done: [u8] = []
   loop {
+    decreases rest.size
     invariant text == done + rest and grammar.spells_parts(scheme, done, parts, scheme.separators)
 
     (numeral, after) = read_numeral(scheme, rest)

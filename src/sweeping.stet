@@ -37,9 +37,16 @@ pub fn sweep<E>(seeds: [Int], max_transitions: Size, format: fn(Int) -> Text fai
     every call_formatter(input, _) returned label { covers(result.runs, input, label) }
   }
 
+  claim if succeeds { result.probe_count == call_formatter.calls.size }
+  claim if succeeds {
+    result.probe_count <= seeds.size + most_bisections(result.runs)
+  }
+
   var found = Sweep {}
   for at, seed in seeds {
     invariant are_in_order(found.runs) and touch(found.runs, max_transitions)
+    invariant found.probe_count == call_formatter.calls.size
+    invariant found.probe_count <= at + most_bisections(found.runs)
     invariant every done in 0..at { was_probed(seeds[done]) }
     invariant if at == 0 {
       found.runs.size == 0
@@ -53,7 +60,13 @@ pub fn sweep<E>(seeds: [Int], max_transitions: Size, format: fn(Int) -> Text fai
 
     // The probes that lie beyond the last run, with the nearest on top.
     var ahead: List<Probe> = [found.probe(seed, format)]
+    spec var halvings = 0
     while ahead.last() is some(next) {
+      // Each pass either moves the runs on toward the seed, or narrows the gap that follows them.
+      spec reached = found.runs.last()?.last else (seed - 1)
+
+      decreases (seed - reached, (ahead.last()?.input else seed) - reached)
+
       invariant are_in_order(found.runs) and touch(found.runs, max_transitions)
       invariant every i in 0..ahead.size {
         every j in 0..i { ahead[i].input < ahead[j].input }
@@ -77,9 +90,16 @@ pub fn sweep<E>(seeds: [Int], max_transitions: Size, format: fn(Int) -> Text fai
           or any probe in ahead { probe.input == input and probe.label == label }
       }
 
+      invariant found.probe_count == call_formatter.calls.size
+      invariant found.probe_count <= at + 1 + most_bisections(found.runs) + halvings
+      invariant halvings == 0
+        or (0 < halvings <= 64 and has_change_within(found.runs, ahead, 1 << (64 - halvings)))
+
       if found.runs.size <= max_transitions and found.input_to_try_before(next) is some(input) {
         ahead.push(found.probe(input, format))
+        spec halvings += 1
       } else {
+        spec halvings = if found.runs.last()?.label == next.label { halvings } else { 0 }
         found.add(ahead.remove(ahead.size - 1))
       }
     }
@@ -158,6 +178,19 @@ pub spec fn are_in_order(runs: [Run]) -> Bool {
 // There's no gap at any of the first so many changes.
 pub spec fn touch(runs: [Run], changes: Int) -> Bool {
   every at in 1..min(runs.size, changes + 1) { runs[at - 1].last + 1 == runs[at].first }
+}
+
+// An Int's range can be halved 64 times for each change of label.
+spec fn most_bisections(runs: [Run]) -> Int { 64 * max(runs.size - 1, 0) }
+
+// A probe with another label lies this close to the furthest one that extends the last run.
+spec fn has_change_within(runs: [Run], ahead: [Probe], distance: Int) -> Bool {
+  run = runs.last() else return false
+  next = ahead.last() else return false
+  reached = if next.label == run.label { next.input } else { run.last }
+  any probe in ahead {
+    probe.label != run.label and probe.input - reached <= distance
+  }
 }
 
 pub spec fn spans(runs: [Run], from: Int, to: Int) -> Bool {
