@@ -91,6 +91,8 @@ pub fn check<E>(
 // Returns the exact quantity that a check would read this label as.
 pub fn read_label(scheme: Scheme, label: Str) -> Quantity fails BadScheme | Unreadable {
   claim (fails BadScheme) == not scheme.is_valid()
+  claim terminates
+  claim never panics except ["deep recursion"]
 
   scheme.validate()
   reading.read_label(scheme, label).quantity

@@ -12,5 +12,8 @@ pub port AnyFormatter {
 pub fn check_any_formatter(scheme: Scheme, options: Options) -> Report {
   claim terminates
 
+  // Only the package big recurses, by halving a long number.
+  claim never panics except ["deep recursion"]
+
   labelcheck.check(scheme, input => AnyFormatter.format(input), options)
 }

@@ -10,7 +10,7 @@ pub fn Report.transitions(self) -> List<Transition> { transitions_between(@runs)
 
 // Whether every change between two probes was narrowed down to a transition.
 pub fn Report.is_finished(self) -> Bool {
-  every at in 1..@runs.size { @runs[at - 1].last + 1 == @runs[at].first }
+  every at in 1..@runs.size { i128(@runs[at - 1].last) + 1 == @runs[at].first }
 }
 
 pub fn Report.is_clean(self) -> Bool { @findings.is_empty() and @is_finished() }

@@ -18,6 +18,11 @@ pub data Options {
   max_transitions: Size = 1_000_000,
 } where from <= to
 
+// A unit's size times its limit may be far outside an Int.
+const furthest_landmark: i128 = i128(Int.max_value()) * Int.max_value()
+
+type Landmark = i128 where -furthest_landmark <= it <= furthest_landmark
+
 // Returns the inputs to probe, in rising order, from one end of the range to the other.
 pub fn choose_seeds(scheme: Scheme, options: Options) -> List<Int> {
   claim result.first() == options.from and result.last() == options.to
@@ -44,7 +49,7 @@ pub fn choose_seeds(scheme: Scheme, options: Options) -> List<Int> {
 }
 
 // Adds only what's in range and beyond the last seed, since neighborhoods overlap.
-fn add_seeds_around(edit seeds: List<Int>, landmark: i128, options: Options) {
+fn add_seeds_around(edit seeds: List<Int>, landmark: Landmark, options: Options) {
   require seeds.size > 0
   spec reached = old seeds[seeds.size - 1]
 
@@ -63,7 +68,7 @@ fn add_seeds_around(edit seeds: List<Int>, landmark: i128, options: Options) {
   for input in Int(first)..=Int(last) { seeds.push(input) }
 }
 
-fn all_landmarks(scheme: Scheme, options: Options) -> List<i128> {
+fn all_landmarks(scheme: Scheme, options: Options) -> List<Landmark> {
   claim result.has(options.to)
   claim every input: Int {
     if is_near_landmark(scheme, options, input) {
@@ -72,7 +77,7 @@ fn all_landmarks(scheme: Scheme, options: Options) -> List<i128> {
   }
 
   sizes = landmark_sizes(scheme)
-  negated = sizes.map(size => -size)
+  negated = sizes.map(size => Landmark(-size))
   prove every at, size in sizes { negated[at] == -size }
 
   phrase_ends = scheme.phrases.flat_map(phrase => [phrase.from, phrase.to])
@@ -81,16 +86,16 @@ fn all_landmarks(scheme: Scheme, options: Options) -> List<i128> {
   }
 
   chosen = options.landmarks + phrase_ends + [options.from, options.to]
-  sizes + negated + chosen.map(input => i128(input))
+  sizes + negated + chosen.map(input => Landmark(input))
 }
 
 // The landmarks that lie on both sides of zero.
-fn landmark_sizes(scheme: Scheme) -> List<i128> {
+fn landmark_sizes(scheme: Scheme) -> List<Landmark> {
   claim result.has(0) and every unit in scheme.units { has_boundaries(result, unit) }
   claim every exponent in 0..=62 { result.has(2.power(exponent)) }
   claim every exponent in 0..=18 { result.has(10.power(exponent)) }
 
-  var sizes: List<i128> = [0]
+  var sizes: List<Landmark> = [0]
 
   // Where a unit takes over, turns plural by rounding or truncating, gains a digit and ends.
   for done, unit in scheme.units {
@@ -102,8 +107,8 @@ fn landmark_sizes(scheme: Scheme) -> List<i128> {
   }
 
   // Where a narrow integer overflows, a float loses digits, or code has assumed the wrong base.
-  twos = List.filled_by(63, exponent => i128(2.pow(exponent)))
-  tens = List.filled_by(19, exponent => i128(10.pow(exponent)))
+  twos = List.filled_by(63, exponent => Landmark(2.pow(exponent)))
+  tens = List.filled_by(19, exponent => Landmark(10.pow(exponent)))
   prove every exponent in 0..=62 {
     twos[exponent] == 2.power(exponent) and twos.has(2.power(exponent))
   }

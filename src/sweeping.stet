@@ -111,7 +111,7 @@ pub fn sweep<E>(seeds: [Int], max_transitions: Size, format: fn(Int) -> Text fai
 // Returns the middle of the gap before this probe, if the label changes somewhere in that gap.
 fn Sweep.input_to_try_before(self, next: Probe) -> Int? {
   run = try @runs.last()
-  if run.label == next.label or run.last + 1 == next.input { return none }
+  if run.label == next.label or i128(run.last) + 1 == next.input { return none }
   Int((i128(run.last) + next.input) / 2)
 }
 
