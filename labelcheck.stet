@@ -72,6 +72,10 @@ pub fn check<E>(
     every change in stop.report.transitions() { guarantees.is_real(change) }
   }
 
+  claim if succeeds {
+    every sweeping.call_formatter(input, _) returned label { label == format(input) }
+  }
+
   claim if succeeds { guarantees.fills(result.runs, options.from, options.to) }
   claim if fails Unfinished(stop) { stop.report.runs.size - 1 > options.max_transitions }
 

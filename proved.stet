@@ -1,7 +1,9 @@
 // This file is only here for its proofs. A function that takes a closure is proved for the closures
 // that the package gives it, so this gives check one that may return anything, or fail.
 
-import ./labelcheck { Options, Report, Scheme }
+import ./labelcheck { Options, Report, Scheme, Transition }
+import ./src/guarantees
+import ./src/sweeping { covers }
 
 pub data Refused {}
 
@@ -16,4 +18,74 @@ pub fn check_any_formatter(scheme: Scheme, options: Options) -> Report {
   claim never panics except ["deep recursion"]
 
   labelcheck.check(scheme, input => AnyFormatter.format(input), options)
+}
+
+// Any formatter whose label depends only on its input, so that a claim can speak of the inputs that
+// weren't probed.
+pub port PureFormatter {
+  format(input: Int) pure -> Text
+}
+
+pub fn check_pure_formatter(scheme: Scheme, options: Options) -> Report {
+  spec probes_everything = options.radius >= (options.to - options.from) / 2
+
+  claim if succeeds and (never_returns_to_a_label(options) or probes_everything) {
+    labels_every_input(result) and has_every_change(options, result.transitions())
+  }
+
+  report = labelcheck.check(scheme, input => PureFormatter.format(input), options)
+  prove every run in report.runs {
+    options.from <= run.first <= run.last <= options.to
+      and PureFormatter.format(run.first) == run.label
+      and PureFormatter.format(run.last) == run.label
+  }
+
+  prove if never_returns_to_a_label(options) { labels_every_input(report) }
+  prove if probes_everything {
+    every input in options.from..=options.to {
+      covers(report.runs, input, PureFormatter.format(input))
+    }
+  }
+
+  prove if probes_everything { labels_every_input(report) }
+  proof if labels_every_input(report) { every_change_ends_a_run(options, report) }
+  report
+}
+
+proof fn every_change_ends_a_run(options: Options, report: Report) {
+  require guarantees.fills(report.runs, options.from, options.to), labels_every_input(report)
+  claim has_every_change(options, report.transitions())
+
+  runs = report.runs
+  prove every input in options.from..options.to {
+    if PureFormatter.format(input) != PureFormatter.format(input + 1) {
+      any at in 0..runs.size - 1 { runs[at].last == input and runs[at + 1].first == input + 1 }
+    }
+  } by {
+    guarantees.some_run_has(runs, options.from, options.to, input)
+  }
+}
+
+spec fn never_returns_to_a_label(options: Options) -> Bool {
+  every first in options.from..=options.to {
+    every last in first..=options.to {
+      if PureFormatter.format(first) == PureFormatter.format(last) {
+        every input in first..=last { PureFormatter.format(input) == PureFormatter.format(first) }
+      }
+    }
+  }
+}
+
+spec fn labels_every_input(report: Report) -> Bool {
+  every run in report.runs {
+    every input in run.first..=run.last { PureFormatter.format(input) == run.label }
+  }
+}
+
+spec fn has_every_change(options: Options, transitions: [Transition]) -> Bool {
+  every input in options.from..options.to {
+    if PureFormatter.format(input) != PureFormatter.format(input + 1) {
+      any change in transitions { change.before.input == input }
+    }
+  }
 }

@@ -4,7 +4,9 @@ import ./judging { Finding, flags_own_faults }
 import ./reports { Report }
 import ./schemes { Scheme }
 import ./seeding { Options, is_near_landmark }
-import ./sweeping { Run, Transition, call_formatter, covers, spans, was_given, was_probed }
+import ./sweeping {
+  Run, Transition, are_in_order, call_formatter, covers, spans, was_given, was_probed,
+}
 import ./verdicts { is_deserved, is_inaccurate, is_misleading, meaning, reads_as_less }
 
 pub spec fn is_real(change: Transition) -> Bool {
@@ -19,6 +21,16 @@ pub spec fn fills(runs: [Run], from: Int, to: Int) -> Bool {
   spans(runs, from, to) and every at in 1..runs.size { runs[at - 1].last + 1 == runs[at].first }
 }
 
+pub proof fn some_run_has(runs: [Run], from: Int, to: Int, input: Int) {
+  require fills(runs, from, to), from <= input <= to
+  claim any run in runs { run.first <= input <= run.last }
+
+  last = runs[runs.size - 1]
+  if input < last.first {
+    some_run_has(runs[..runs.size - 1], from, last.first - 1, input)
+  }
+}
+
 // Every input near a landmark was probed, which is all of them if the radius is half the range.
 pub spec fn probes_around_landmarks(scheme: Scheme, options: Options) -> Bool {
   every input in options.from..=options.to {
@@ -30,7 +42,8 @@ pub spec fn probes_around_landmarks(scheme: Scheme, options: Options) -> Bool {
 }
 
 pub spec fn is_faithful(scheme: Scheme, report: Report) -> Bool {
-  has_every_probe(report)
+  are_in_order(report.runs)
+    and has_every_probe(report)
     and flags_every_unreadable(scheme, report)
     and flags_every_backward_step(scheme, report)
     and flags_every_broken_promise(scheme, report)
@@ -96,9 +109,8 @@ pub proof fn runs_stand_for_their_inputs(scheme: Scheme, report: Report) {
 }
 
 spec fn names_real_inputs(report: Report) -> Bool {
-  every finding in report.findings {
-    was_given(finding.run.first, finding.run.label)
-      and was_given(finding.run.last, finding.run.label)
+  (every finding in report.findings { report.runs.has(finding.run) }) and every run in report.runs {
+    was_given(run.first, run.label) and was_given(run.last, run.label)
   }
 }
 

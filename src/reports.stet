@@ -6,7 +6,11 @@ import ./sweeping { Run, Transition, transitions_between }
 // Both lists are in the order of their inputs.
 pub data Report { runs: List<Run>, findings: List<Finding>, probe_count: Int }
 
-pub fn Report.transitions(self) -> List<Transition> { transitions_between(@runs) }
+pub fn Report.transitions(self) -> List<Transition> {
+  claim never panics
+
+  transitions_between(@runs)
+}
 
 // Whether every change between two probes was narrowed down to a transition.
 pub fn Report.is_finished(self) -> Bool {

@@ -37,6 +37,10 @@ pub fn sweep<E>(seeds: [Int], max_transitions: Size, format: fn(Int) -> Text fai
     every call_formatter(input, _) returned label { covers(result.runs, input, label) }
   }
 
+  claim if succeeds {
+    every call_formatter(input, _) returned label { label == format(input) }
+  }
+
   claim if succeeds { result.probe_count == call_formatter.calls.size }
   claim if succeeds {
     result.probe_count <= seeds.size + most_bisections(result.runs)
@@ -122,6 +126,8 @@ fn Sweep.probe<E>(edit self, input: Int, format: fn(Int) -> Text fails E) -> Pro
 
 // Every call of the formatter has to go through here, since this is what the claims see.
 pub fn call_formatter<E>(input: Int, format: fn(Int) -> Text fails E) -> Text fails E {
+  claim if succeeds { result == format(input) }
+
   format(input)
 }
 
@@ -149,7 +155,7 @@ pub fn transitions_between(runs: [Run]) -> List<Transition> {
   for at in 1..runs.size {
     before = Probe { input: runs[at - 1].last, label: runs[at - 1].label }
     after = Probe { input: runs[at].first, label: runs[at].label }
-    if before.input + 1 == after.input { transitions.push(Transition { before, after }) }
+    if i128(before.input) + 1 == after.input { transitions.push(Transition { before, after }) }
   }
 
   transitions
