@@ -17,6 +17,7 @@ import ./src/schemes
 import ./src/seeding
 import ./src/sweeping
 import ./src/units
+import ./src/verdicts { meaning }
 
 // What the tester supplies.
 pub type Scheme = schemes.Scheme
@@ -72,12 +73,15 @@ pub fn check<E>(
     every change in stop.report.transitions() { guarantees.is_real(change) }
   }
 
+  // This one is only about a formatter that has no effects.
   claim if succeeds {
     every sweeping.call_formatter(input, _) returned label { label == format(input) }
   }
 
   claim if succeeds { guarantees.fills(result.runs, options.from, options.to) }
   claim if fails Unfinished(stop) { stop.report.runs.size - 1 > options.max_transitions }
+  claim if fails Unfinished(stop) { not stop.report.is_clean() }
+  claim if succeeds { result.is_clean() == (result.findings.size == 0) }
 
   scheme.validate()
   seeds = seeding.choose_seeds(scheme, options)
@@ -95,6 +99,8 @@ pub fn check<E>(
 // Returns the exact quantity that a check would read this label as.
 pub fn read_label(scheme: Scheme, label: Str) -> Quantity fails BadScheme | Unreadable {
   claim (fails BadScheme) == not scheme.is_valid()
+  claim if succeeds { result == meaning(scheme, label)?.quantity }
+  claim if fails Unreadable(_) { meaning(scheme, label) is none }
   claim terminates
   claim never panics except ["deep recursion"]
 
