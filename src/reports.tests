@@ -1,3 +1,4 @@
+import ./accuracy { Accuracy }
 import ./judging { judge }
 import ./schemes { Scheme }
 
@@ -26,4 +27,19 @@ test "an unfinished report says so" {
   runs = [Run { first: 0, last: 0, label: "0" }, Run { first: 9, last: 9, label: "9" }]
   expect "{report_of(runs[..1])}" == "1 label, 0 offending"
   expect "{report_of(runs[..])}" == "2 labels, 0 offending, and the sweep is unfinished"
+}
+
+test "a finding prints each of its faults, with the inputs that they name" {
+  scheme = Scheme { ..Scheme.counts(), accuracy: Accuracy { rounding: none, max_error: 0 } }
+  runs: List<Run> = [
+    Run { first: 999, last: 999, label: "999" },
+    Run { first: 1000, last: 1001, label: "0.9K" },
+  ]
+  expect "{Report { findings: judge(scheme, runs), runs, probe_count: 0 }}" == """
+    2 labels, 1 offending (early rollover: 1, inaccurate: 1, backward step: 1)
+    "0.9K" for 1000 to 1001
+      early rollover: the number is less than one
+      inaccurate: it's further from 1000 than was promised
+      backward step: 999 already gave "999"
+    """
 }

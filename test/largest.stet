@@ -1,0 +1,36 @@
+// Runs the built package at sizes that would be too slow in a test.
+
+import labelcheck { Scheme }
+
+// A formatter that shows every digit uses up the default million transitions.
+fn stops_at_a_million_changes() -> Bool {
+  report = labelcheck.check(
+    Scheme.decimal_bytes(),
+    bytes => "{bytes} B",
+  ) catch labelcheck.Unfinished(stop) {
+    stop.report
+  }
+
+  // Every label from "1000 B" on is late, and past the limit only the landmarks are probed.
+  not report.is_finished()
+    and report.runs[1_000_000].first == 1_000_000
+    and report.runs.size < 1_020_000
+    and report.runs.last()?.last == Int.max_value()
+    and report.findings.size == report.runs.size - 1000
+}
+
+// Long numbers are read by recursion, and no proof says that the stack is deep enough.
+fn reads_a_million_digits() -> Bool {
+  scheme = Scheme.counts()
+  nines = labelcheck.read_label(scheme, "0." + "9".repeat(1_000_000) + "K")
+  labelcheck.read_label(scheme, "999").is_less_than(nines)
+    and nines.is_less_than(labelcheck.read_label(scheme, "1K"))
+}
+
+fn main() {
+  if not stops_at_a_million_changes() {
+    panic("a sweep that ran out of transitions gave the wrong report")
+  }
+
+  if not reads_a_million_digits() { panic("a label with a million digits was misread") }
+}
