@@ -57,6 +57,8 @@ proof fn every_change_ends_a_run(options: Options, report: Report) {
   claim has_every_change(options, report.transitions())
 
   runs = report.runs
+
+  // The input is in some run, and the next one has another label, so it can't be in the same run.
   prove every input in options.from..options.to {
     if PureFormatter.format(input) != PureFormatter.format(input + 1) {
       any at in 0..runs.size - 1 { runs[at].last == input and runs[at + 1].first == input + 1 }

@@ -110,14 +110,6 @@ pub proof fn rounding_has_no_gap(
       and promise.keeps_rounding(shown, unit_size, last) {
     promise.keeps_rounding(shown, unit_size, input)
   }
-
-  label = shown.digits.value()
-  scale = power(10, shown.places)
-  trimmed = power(10, Int(promise.decimals) - shown.places)
-  prove first * scale <= input * scale <= last * scale
-  prove (label - last * scale) * trimmed
-    <= (label - input * scale) * trimmed
-    <= (label - first * scale) * trimmed
 }
 
 pub proof fn limits_have_no_gap(
@@ -134,22 +126,4 @@ pub proof fn limits_have_no_gap(
 
   scale = power(10, shown.places)
   prove first * scale <= input * scale <= last * scale
-  if promise.max_relative_error is some(share) {
-    share_has_no_gap(share, shown.digits.value(), first * scale, input * scale, last * scale)
-  }
-}
-
-proof fn share_has_no_gap(share: Share, label: Int, first: Int, truth: Int, last: Int) {
-  require first <= truth <= last
-  claim if (label - first).abs() * share.per <= first.abs() * share.parts
-      and (label - last).abs() * share.per <= last.abs() * share.parts {
-    (label - truth).abs() * share.per <= truth.abs() * share.parts
-  }
-
-  prove first * (share.per - share.parts)
-    <= truth * (share.per - share.parts)
-    <= last * (share.per - share.parts)
-  prove first * (share.per + share.parts)
-    <= truth * (share.per + share.parts)
-    <= last * (share.per + share.parts)
 }

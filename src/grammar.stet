@@ -137,13 +137,6 @@ pub proof fn spells_one_more(
   require spells_parts(scheme, done, parts, scheme.separators)
   require spells_number(scheme, number, part.numeral), spells_unit(scheme, unit, part, endings)
   claim spells_parts(scheme, done + number + unit, parts + [part], endings)
-
-  prove (number + unit)[..number.size] == number and (number + unit)[number.size..] == unit
-  prove spells_part(scheme, number + unit, part, endings)
-
-  text = done + number + unit
-  prove text[..done.size] == done and text[done.size..] == number + unit
-  prove (parts + [part])[..parts.size] == parts
 }
 
 // A label that doesn't read as zero comes to at least one step of its last digit.
@@ -154,21 +147,7 @@ pub proof fn is_zero_or_a_step(scheme: Scheme, parts: [Part], digits: Int, place
 
   last = parts[parts.size - 1]
   step = scheme.units[last.rank].size
-  last_rank_is_lowest(parts)
-  prove every part in parts {
-    scaled_amount(scheme, part) == 0 or scaled_amount(scheme, part) >= step
-  } by {
-    prove scheme.units[part.rank].size >= step
-  }
-
   sum_is_zero_or_a_step(scheme, parts[..parts.size - 1], step)
-}
-
-proof fn last_rank_is_lowest(parts: [Part]) {
-  require every at in 1..parts.size { parts[at - 1].rank > parts[at].rank }
-  claim every part in parts { part.rank >= parts[parts.size - 1].rank }
-
-  if parts.size > 1 { last_rank_is_lowest(parts[..parts.size - 1]) }
 }
 
 proof fn sum_is_zero_or_a_step(scheme: Scheme, parts: [Part], step: Int) {

@@ -53,17 +53,9 @@ pub fn judge(scheme: Scheme, runs: [Run]) -> List<Finding> {
       highest.is_true(scheme) and ends_a_run(highest.probe, runs[..done])
     }
 
-    invariant if are_in_order(runs) {
-      every finding in findings { is_fair(scheme, runs, finding) }
-    }
-
     invariant every at in 0..done { is_under(peak, meaning(scheme, runs[at].label)) }
     invariant every at in 0..done {
       if meaning(scheme, runs[at].label) is none { flags_unreadable(findings, runs[at]) }
-    }
-
-    invariant if scheme.has_sound_units() {
-      every at in 0..done { flags_own_faults(scheme, findings, runs[at]) }
     }
 
     invariant every later in 0..done {

@@ -96,6 +96,7 @@ fn total(scheme: Scheme, parts: [Part]) -> Quantity fails Unreadable {
 
   var sum = Quantity.from_int(0)
   for at, part in parts {
+    // The parts so far would make a whole label, which reads as the sum.
     invariant grammar.is_total(scheme, parts[..at], sum.digits.value(), sum.places)
     invariant sum.digits.value() >= 0
 

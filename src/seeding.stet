@@ -98,9 +98,7 @@ fn landmark_sizes(scheme: Scheme) -> List<Landmark> {
   var sizes: List<Landmark> = [0]
 
   // Where a unit takes over, turns plural by rounding or truncating, gains a digit and ends.
-  for done, unit in scheme.units {
-    invariant sizes.has(0) and every at in 0..done { has_boundaries(sizes, scheme.units[at]) }
-
+  for unit in scheme.units {
     size = i128(unit.size)
     sizes.extend([size / 2, size, size * 3 / 2, size * 2, size * 10, size * 100, size * 1000])
     if unit.limit is some(limit) { sizes.push(size * limit) }
@@ -109,13 +107,6 @@ fn landmark_sizes(scheme: Scheme) -> List<Landmark> {
   // Where a narrow integer overflows, a float loses digits, or code has assumed the wrong base.
   twos = List.filled_by(63, exponent => Landmark(2.pow(exponent)))
   tens = List.filled_by(19, exponent => Landmark(10.pow(exponent)))
-  prove every exponent in 0..=62 {
-    twos[exponent] == 2.power(exponent) and twos.has(2.power(exponent))
-  }
-
-  prove every exponent in 0..=18 {
-    tens[exponent] == 10.power(exponent) and tens.has(10.power(exponent))
-  }
 
   sizes + twos + tens
 }

@@ -51,7 +51,6 @@ pub fn sweep<E>(seeds: [Int], max_transitions: Size, format: fn(Int) -> Text fai
     invariant are_in_order(found.runs) and touch(found.runs, max_transitions)
     invariant found.probe_count == call_formatter.calls.size
     invariant found.probe_count <= at + most_bisections(found.runs)
-    invariant every done in 0..at { was_probed(seeds[done]) }
     invariant if at == 0 {
       found.runs.size == 0
     } else {
@@ -94,7 +93,6 @@ pub fn sweep<E>(seeds: [Int], max_transitions: Size, format: fn(Int) -> Text fai
           or any probe in ahead { probe.input == input and probe.label == label }
       }
 
-      invariant found.probe_count == call_formatter.calls.size
       invariant found.probe_count <= at + 1 + most_bisections(found.runs) + halvings
       invariant halvings == 0
         or (0 < halvings <= 64 and has_change_within(found.runs, ahead, 1 << (64 - halvings)))

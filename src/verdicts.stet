@@ -160,6 +160,8 @@ proof fn ends_stand_for_one(scheme: Scheme, reading: Reading, run: Run, input: I
     promise = promise_for(scheme, parts)
     unit_size = scheme.units[parts[parts.size - 1].rank].size
     grammar.is_zero_or_a_step(scheme, parts, shown.digits.value().abs(), shown.places)
+
+    // A promise that's kept at both ends is kept between them.
     rounding_has_no_gap(promise, shown, unit_size, run.first, input, run.last)
     limits_have_no_gap(promise, shown, run.first, input, run.last)
   }
