@@ -125,7 +125,7 @@ fn read_parts(scheme: Scheme, text: Str) -> List<Part> fails Unreadable {
     end = after.find_in(digit_set) else after.size
     rest = after[end..]
     endings: [Text] = if rest.is_empty() { no_separator } else { scheme.separators }
-    part = named_part(scheme, numeral, without_prefix(after[..end], spaces), endings)
+    part = named_part(scheme, numeral, after[..end], endings)
     proof grammar.spells_one_more(scheme, done, parts, number, after[..end], part, endings)
     spec done = done + number + after[..end]
     parts.push(part)
@@ -133,23 +133,25 @@ fn read_parts(scheme: Scheme, text: Str) -> List<Part> fails Unreadable {
   }
 }
 
-// The tail is all that lies between this number and the next: a word, and then one of the endings.
+// The tail is all that lies between this number and the next: perhaps a space, then a word, and
+// then one of the endings.
 fn named_part(scheme: Scheme, numeral: Numeral, tail: Str, endings: [Text]) -> Part
     fails Unreadable {
   claim if succeeds {
-    result.numeral == numeral
-      and result.word is some(word)
-      and grammar.is_word_for(scheme, word, result.rank)
-      and any ending in endings { tail == word + ending }
+    result.numeral == numeral and grammar.spells_unit(scheme, tail, result, endings)
   }
 
-  for ending in endings {
-    word = tail.strip_suffix(ending) else continue
-    rank = scheme.rank_of(word) else continue
-    return Part { numeral, word, rank }
+  // The space may also be the start of a word such as " KB", or of the ending after an empty word.
+  unspaced = without_prefix(tail, spaces)
+  for text in [unspaced, tail] {
+    for ending in endings {
+      word = text.strip_suffix(ending) else continue
+      rank = scheme.rank_of(word) else continue
+      return Part { numeral, word, rank }
+    }
   }
 
-  fail :unknown_word(tail)
+  fail :unknown_word(unspaced)
 }
 
 fn read_clock(scheme: Scheme, text: Str, last_rank: Size) -> List<Part> fails Unreadable {

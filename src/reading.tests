@@ -26,6 +26,13 @@ test "a scheme chooses its marks" {
   expect amount(french, "1.5 kB") fails :unknown_word(".")
 }
 
+test "a space after a number may belong to a word or a separator" {
+  expect amount(Scheme.powers(1000, [" B", " KB"]), "1 KB 5 B") == "1005"
+
+  money = Scheme.powers(100, ["cents", ""])
+  expect amount(money, "5 and 3 cents") == "503"
+}
+
 test "a label that isn't understood in full is unreadable" {
   bytes = Scheme.decimal_bytes()
   expect amount(bytes, each("", "-", "NaN KB", ".5 KB", " 1 KB", "--1 KB")) fails :no_number

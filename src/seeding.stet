@@ -107,7 +107,6 @@ fn landmark_sizes(scheme: Scheme) -> List<Landmark> {
   // Where a narrow integer overflows, a float loses digits, or code has assumed the wrong base.
   twos = List.filled_by(63, exponent => Landmark(2.pow(exponent)))
   tens = List.filled_by(19, exponent => Landmark(10.pow(exponent)))
-
   sizes + twos + tens
 }
 
