@@ -19,7 +19,9 @@
 4. A label that can't be read is reported, and never skipped.
 5. No verdict depends on rounding or overflow in the checker: labels and inputs are compared exactly.
 6. "1000 KB", "60 minutes" and "1 hours" are caught, and a formatter that keeps its promises gets no
-   complaint.
+   complaint. Every fault that I'm shown is true of its label, and names inputs that were probed.
+7. The inputs around each unit boundary are probed, and all of them are if I ask for that.
+8. A check ends, and only my own code can make it panic.
 
 ## Other rules
 - A tie may round either way under `:nearest`.
@@ -29,6 +31,8 @@
 - A leading zero part, as in "0h 5m" or "0:05", is padding and not an early rollover.
 - The largest unit never rolls over unless it has a limit, and the smallest is never early.
 - Every label in a dip is a backward step, and names the latest of the highest labels before it.
-- Words match by case. One space, which may be a no-break space, is optional before a word.
+- Words match by case. One space, which may be a no-break space, is optional before a word. A word
+  that starts with a space, such as " KB", needs that space.
+- In a scheme with a clock, any label that has a colon and isn't a phrase is read as a clock.
 - Each field of a clock after the first needs at least two digits, so "1:5" is unreadable.
 - A label that comes back has a run for each stretch, and a summary counts it each time.
