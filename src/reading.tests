@@ -33,6 +33,11 @@ test "a space after a number may belong to a word or a separator" {
   expect amount(money, "5 and 3 cents") == "503"
 }
 
+test "a mark between digits is part of the number, even if it could be a separator" {
+  feet = Scheme { ..Scheme.powers(12, ["in", ""]), separators: ["."] }
+  expect amount(feet, "1.5in") == "1.5"
+}
+
 test "a label that isn't understood in full is unreadable" {
   bytes = Scheme.decimal_bytes()
   expect amount(bytes, each("", "-", "NaN KB", ".5 KB", " 1 KB", "--1 KB")) fails :no_number
