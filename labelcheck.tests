@@ -86,6 +86,10 @@ test "a label can be read on its own" {
   expect read_label(Scheme.binary_bytes(), "KiB") fails Unreadable.no_number
 }
 
+test "a label's quantity equals the amount that it shows" {
+  expect read_label(Scheme.decimal_bytes(), each("1.5 KB", "1500 B")) == Quantity.from_int(1500)
+}
+
 fn hasty_timer(ms: Int) -> Text { "{ms / 60_000}:{((ms % 60_000 + 500) / 1000).zero_pad(2)}" }
 
 test "a timer that rounds its seconds without carrying is found" {
