@@ -20,6 +20,10 @@ pub spec fn is_less(a: Quantity, b: Quantity) -> Bool {
   a.digits.value() * power(10, b.places) < b.digits.value() * power(10, a.places)
 }
 
+pub proof fn equal_amounts_are_equal(a: Quantity, b: Quantity) {
+  claim (a == b) == not (is_less(a, b) or is_less(b, a))
+}
+
 // Returns number * 10^places.
 pub fn shifted(number: Integer, places: Size) -> Integer {
   claim result.value() == number.value() * power(10, places)
