@@ -99,7 +99,7 @@ pub fn check<E>(
 // Returns the exact quantity that a check would read this label as.
 pub fn read_label(scheme: Scheme, label: Str) -> Quantity fails BadScheme | Unreadable {
   claim (fails BadScheme) == not scheme.is_valid()
-  claim if succeeds { result == meaning(scheme, label)?.quantity }
+  claim if succeeds { identical(result, meaning(scheme, label)?.quantity) }
   claim if fails Unreadable(_) { meaning(scheme, label) is none }
   claim terminates
   claim never panics except ["deep recursion"]

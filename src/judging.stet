@@ -91,7 +91,7 @@ fn judge_run(scheme: Scheme, run: Run, edit peak: Peak?) -> List<Fault> {
     if fault is :backward_step(earlier) { earlier == (old peak)?.probe }
   }
 
-  claim peak == old peak
+  claim identical(peak, old peak)
     or (peak is some(highest) and highest.is_true(scheme) and ends_a_run(highest.probe, [run]))
   claim is_under(peak, meaning(scheme, run.label))
   claim every earlier: Reading {
@@ -181,7 +181,7 @@ spec fn is_under(peak: Peak?, reading: Reading?) -> Bool {
 }
 
 spec fn Peak.is_true(self, scheme: Scheme) -> Bool {
-  meaning(scheme, @probe.label) is some(reading) and reading.quantity == @quantity
+  meaning(scheme, @probe.label) is some(reading) and identical(reading.quantity, @quantity)
 }
 
 // The finding has a fault, each one is deserved, and any earlier probe that it names ends a run.

@@ -4,11 +4,16 @@
 import big { Integer, power }
 
 // The amount digits / 10^places, counted in whatever the formatter's input counts.
-pub data Quantity { digits: Integer, places: Size = 0 }
+pub type Quantity { internal digits: Integer, internal places: Size = 0 }
 
+pub fn Quantity.new(take digits: Integer, places: Size) -> Quantity { Quantity { digits, places } }
 pub fn Quantity.from_int(amount: Int) -> Quantity { Quantity { digits: Integer.from_int(amount) } }
 
-// Compares amounts, so neither of 1.5 and 1.50 is less than the other, though they aren't `==`.
+// Quantities are compared by amount, so 1.5 equals 1.50.
+pub Quantity is Equal {
+  fn equals(self, other: Self) -> Bool { not @is_less_than(other) and not other.is_less_than(self) }
+}
+
 pub fn Quantity.is_less_than(self, other: Quantity) -> Bool {
   claim result == is_less(self, other)
 

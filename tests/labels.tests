@@ -119,8 +119,9 @@ fn display_of(numbers: [Digits; 3], ranks: [Size], places: Places, is_clock: Boo
 }
 
 fn reads_back(scheme: Scheme, ladder: Ladder, style: Style, display: Display) -> Bool {
-  shown = Quantity { digits: Integer.from_i128(display.thousandths(ladder)), places: 3 }
-  "{labelcheck.read_label(scheme, style.write(display))}" == "{shown}"
+  shown = Quantity.new(Integer.from_i128(display.thousandths(ladder)), 3)
+  quantity = labelcheck.read_label(scheme, style.write(display))
+  quantity == shown and "{quantity}" == "{shown}"
 }
 
 const falling_ranks: List<List<Size>> = [[0], [1], [2], [1, 0], [2, 0], [2, 1], [2, 1, 0]]
