@@ -43,3 +43,17 @@ test "a finding prints each of its faults, with the inputs that they name" {
       backward step: 999 already gave "999"
     """
 }
+
+test "a label's hidden characters are shown" {
+  report = report_of([
+    Run { first: 0, last: 0, label: "\u{200e}0" },
+    Run { first: 1, last: 1, label: "1K\r" },
+  ])
+
+  expect "{report}".lines()[1..] == [
+    `"\u{200e}0" for 0`,
+    `  unreadable: it doesn't start with a number`,
+    `"1K\u{d}" for 1`,
+    `  unreadable: no unit is called "K\u{d}"`,
+  ]
+}
