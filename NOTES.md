@@ -37,3 +37,4 @@
 - In a scheme with a clock, any label that has a colon and isn't a phrase is read as a clock.
 - Each field of a clock after the first needs at least two digits, so "1:5" is unreadable.
 - A label that comes back has a run for each stretch, and a summary counts it each time.
+- A message shows control characters and direction marks as escapes, such as `\u{d}`.

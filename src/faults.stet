@@ -1,5 +1,6 @@
 // What can be wrong with a label.
 
+import ./quoting { quoted }
 import ./reading { Unreadable }
 import ./sweeping { Probe }
 
@@ -31,10 +32,10 @@ pub Fault is Shown {
       :unreadable(reason) => "{reason}"
       :late_rollover(_) => "the number is too large for its unit"
       :early_rollover(_) => "the number is less than one"
-      :wrong_form(word) => "\"{word}\" doesn't go with its number"
+      :wrong_form(word) => "{quoted(word)} doesn't go with its number"
       :misleading_precision(input) => "{input} doesn't round to these digits"
       :inaccurate(input) => "it's further from {input} than was promised"
-      :backward_step(earlier) => "{earlier.input} already gave \"{earlier.label}\""
+      :backward_step(earlier) => "{earlier.input} already gave {quoted(earlier.label)}"
     }
 
     "{@title()}: {details}"

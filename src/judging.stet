@@ -3,6 +3,7 @@
 import ./faults { Fault }
 import ./grammar
 import ./quantity { Quantity, is_less }
+import ./quoting { quoted }
 import ./reading { Parts, Reading, read_label }
 import ./schemes { Scheme }
 import ./sweeping { Probe, Run, are_in_order }
@@ -16,7 +17,7 @@ pub Finding is Shown {
   fn text(self) -> Text {
     Run { first, last, label } = @run
     inputs = if first == last { "{first}" } else { "{first} to {last}" }
-    "\"{label}\" for {inputs}" + @faults.map(fault => "\n  {fault}").join("")
+    "{quoted(label)} for {inputs}" + @faults.map(fault => "\n  {fault}").join("")
   }
 }
 

@@ -4,6 +4,7 @@
 import big { Nat }
 import ./grammar
 import ./quantity { Quantity, shifted }
+import ./quoting { quoted }
 import ./schemes { Phrase, Scheme }
 import ./units { Numeral }
 
@@ -33,7 +34,7 @@ pub Unreadable is Shown {
     match self {
       :no_number => "it doesn't start with a number"
       :bad_grouping => "its digits aren't grouped in threes"
-      :unknown_word(word) => "no unit is called \"{word}\""
+      :unknown_word(word) => "no unit is called {quoted(word)}"
       :units_out_of_order => "its units don't go from larger to smaller"
       :decimals_before_last_unit => "it has decimals before its last unit"
       :bad_clock => "it has too many fields, or one that isn't a number padded to two digits"

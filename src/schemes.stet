@@ -1,6 +1,7 @@
 // The tester's table, which says how a formatter's labels are meant to be written.
 
 import ./accuracy { Accuracy }
+import ./quoting { quoted }
 import ./units { Form, Unit }
 
 pub data Scheme {
@@ -37,10 +38,10 @@ pub BadScheme is Shown {
       :no_units => "the scheme has no units"
       :out_of_order(size) => "the unit of size {size} isn't larger than the one before it"
       :no_words(size) => "the unit of size {size} has no words"
-      :shared_word(word) => "two units have the word \"{word}\""
-      :repeated_phrase(label) => "two phrases have the label \"{label}\""
-      :unknown_clock_unit(word) => "the clock ends in \"{word}\", but no unit has that word"
-      :has_digit(text) => "\"{text}\" has a digit, which would be read as part of a number"
+      :shared_word(word) => "two units have the word {quoted(word)}"
+      :repeated_phrase(label) => "two phrases have the label {quoted(label)}"
+      :unknown_clock_unit(word) => "the clock ends in {quoted(word)}, but no unit has that word"
+      :has_digit(text) => "{quoted(text)} has a digit, which would be read as part of a number"
       :unclear_marks => "the decimal mark and the group mark must differ, and can't be empty"
     }
   }
