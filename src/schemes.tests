@@ -17,6 +17,12 @@ test "a word may be repeated within a unit, but not across units" {
   expect minutes_and_months.validate() fails :shared_word("m")
 }
 
+test "a space or a separator can't be all that tells two units apart" {
+  // "1 m" could be either of these, and so could the first part of "1m, 5s".
+  months = Unit.symbol(each(" m", "m,"), 2_592_000)
+  expect Scheme { units: [Unit.symbol("s", 1), Unit.symbol("m", 60), months] }.validate() fails _
+}
+
 test "nothing may be mistaken for part of a number" {
   expect Scheme { units: [Unit.symbol("m2", 1)] }.validate() fails :has_digit("m2")
   expect Scheme { ..Scheme.counts(), separators: ["0"] }.validate() fails :has_digit("0")
