@@ -33,6 +33,9 @@
 - Every label in a dip is a backward step, and names the latest of the highest labels before it.
 - Words match by case. One space, which may be a no-break space, is optional before a word. A word
   that starts with a space, such as " KB", needs that space.
+- A scheme is refused if a space or a separator can make two units' words look the same, as with "m"
+  and " m". If two words of one unit both fit, the one with no leading space wins, and then the one
+  that goes with the earlier separator.
 - A decimal or group mark between digits is part of the number, even if it's also a separator.
 - In a scheme with a clock, any label that has a colon and isn't a phrase is read as a clock.
 - Each field of a clock after the first needs at least two digits, so "1:5" is unreadable.

@@ -2,7 +2,7 @@
 
 import big { power }
 import ./reading { Part, Reading }
-import ./schemes { Scheme }
+import ./schemes { Scheme, gaps }
 import ./units { Numeral }
 
 // The reading accounts for every byte of the label, and has the label's sign.
@@ -123,6 +123,26 @@ pub spec fn in_threes(digits: [u8], mark: [u8]) -> [u8] {
 
   cut = digits.size - 3
   if cut <= 0 { digits } else { in_threes(digits[..cut], mark) + mark + digits[cut..] }
+}
+
+// In a valid scheme, what follows a number can't be the word of two units.
+pub proof fn names_one_unit(scheme: Scheme, text: Text, a: Part, b: Part, endings: [Text]) {
+  require scheme.is_valid(), endings == [""] or endings == scheme.separators
+  require spells_unit(scheme, text, a, endings), spells_unit(scheme, text, b, endings)
+  claim a.rank == b.rank
+
+  is_a_spelling(scheme, text, a, endings)
+  is_a_spelling(scheme, text, b, endings)
+}
+
+proof fn is_a_spelling(scheme: Scheme, text: Text, part: Part, endings: [Text]) {
+  require endings == [""] or endings == scheme.separators, spells_unit(scheme, text, part, endings)
+  claim scheme.is_spelling(text, scheme.units[part.rank])
+
+  word = part.word else return
+  prove any ending in endings {
+    any gap in gaps { text == gap + word + ending }
+  }
 }
 
 pub proof fn spells_one_more(

@@ -5,7 +5,7 @@ import big { Nat }
 import ./grammar
 import ./quantity { Quantity, shifted }
 import ./quoting { quoted }
-import ./schemes { Phrase, Scheme }
+import ./schemes { Phrase, Scheme, gaps }
 import ./units { Numeral }
 
 // One number and its unit. "1h 30m" has two parts.
@@ -42,10 +42,8 @@ pub Unreadable is Shown {
   }
 }
 
-// Formatters that follow a locale use a true minus sign and no-break spaces.
+// Formatters that follow a locale use a true minus sign.
 const minus_signs: List<Text> = ["-", "\u{2212}"]
-const spaces: List<Text> = [" ", "\u{a0}", "\u{202f}"]
-
 const no_separator: List<Text> = [""]
 
 pub fn read_label(scheme: Scheme, label: Str) -> Reading fails Unreadable {
@@ -143,7 +141,7 @@ fn named_part(scheme: Scheme, numeral: Numeral, tail: Str, endings: [Text]) -> P
   }
 
   // The space may also be the start of a word such as " KB", or of the ending after an empty word.
-  unspaced = without_prefix(tail, spaces)
+  unspaced = without_prefix(tail, gaps)
   for text in [unspaced, tail] {
     for ending in endings {
       word = text.strip_suffix(ending) else continue

@@ -27,6 +27,7 @@ pub type BadScheme =
   | out_of_order(Int)  // The size of a unit that isn't larger than the one before it.
   | no_words(Int)      // The size of the unit.
   | shared_word(Text)
+  | unclear_word(Text)  // A word, with its space and separator, that could be either of two units.
   | repeated_phrase(Text)
   | unknown_clock_unit(Text)
   | has_digit(Text)
@@ -39,6 +40,7 @@ pub BadScheme is Shown {
       :out_of_order(size) => "the unit of size {size} isn't larger than the one before it"
       :no_words(size) => "the unit of size {size} has no words"
       :shared_word(word) => "two units have the word {quoted(word)}"
+      :unclear_word(text) => "{quoted(text)} after a number could mean either of two units"
       :repeated_phrase(label) => "two phrases have the label {quoted(label)}"
       :unknown_clock_unit(word) => "the clock ends in {quoted(word)}, but no unit has that word"
       :has_digit(text) => "{quoted(text)} has a digit, which would be read as part of a number"
@@ -46,6 +48,10 @@ pub BadScheme is Shown {
     }
   }
 }
+
+// What may stand between a number and its word. Formatters that follow a locale use no-break
+// spaces.
+pub const gaps: List<Text> = [" ", "\u{a0}", "\u{202f}", ""]
 
 // Returns the position of the unit that has this word.
 pub fn Scheme.rank_of(self, word: Str) -> Size? { @units.find_where(unit => unit.has_word(word)) }
@@ -71,12 +77,43 @@ pub fn Scheme.validate(self) fails BadScheme {
     }
   }
 
+  @refuse_unclear_words()
   if @clock_ends_in is some(word) and @rank_of(word) is none { fail :unknown_clock_unit(word) }
   for at, phrase in @phrases {
     if @phrases[..at].any(other => other.label == phrase.label) {
       fail :repeated_phrase(phrase.label)
     }
   }
+}
+
+// Words that differ can still be written alike, as "m" and " m" are in "1 m".
+fn Scheme.refuse_unclear_words(self) fails BadScheme {
+  claim succeeds == @has_distinct_spellings()
+
+  var taken = Set<Text>()
+  for at, unit in @units {
+    invariant every text: Text {
+      taken.has(text) == any smaller in 0..at { @is_spelling(text, @units[smaller]) }
+    }
+
+    spellings = @spellings_of(unit)
+    if spellings.first_where(text => taken.has(text)) is some(text) { fail :unclear_word(text) }
+    taken.extend(spellings)
+  }
+}
+
+fn Scheme.spellings_of(self, unit: Unit) -> List<Text> {
+  claim every text: Text { result.has(text) == @is_spelling(text, unit) }
+
+  var spellings = List<Text>()
+  for form in unit.forms {
+    for gap in gaps {
+      spellings.push(gap + form.word)
+      for separator in @separators { spellings.push(gap + form.word + separator) }
+    }
+  }
+
+  spellings
 }
 
 fn refuse_digits(text: Str) fails BadScheme {
@@ -124,6 +161,7 @@ pub spec fn Scheme.is_valid(self) -> Bool {
   @has_sound_units()
     and @has_clear_marks()
     and @has_clear_words()
+    and @has_distinct_spellings()
     and (if @clock_ends_in is some(word) {
       any unit in @units { unit.is_called(word) }
     })
@@ -151,6 +189,26 @@ spec fn Scheme.has_clear_words(self) -> Bool {
   every i, unit in @units {
     every form in unit.forms {
       has_no_digit(form.word) and every j in 0..i { not @units[j].is_called(form.word) }
+    }
+  }
+}
+
+spec fn Scheme.has_distinct_spellings(self) -> Bool {
+  every i in 0..@units.size {
+    every j in 0..i {
+      every text: Text {
+        not (@is_spelling(text, @units[i]) and @is_spelling(text, @units[j]))
+      }
+    }
+  }
+}
+
+// The text could be all that lies between a number of this unit and the next number, or the end.
+pub spec fn Scheme.is_spelling(self, text: [u8], unit: Unit) -> Bool {
+  any form in unit.forms {
+    any gap in gaps {
+      text == gap + form.word
+        or any separator in @separators { text == gap + form.word + separator }
     }
   }
 }

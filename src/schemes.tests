@@ -20,7 +20,9 @@ test "a word may be repeated within a unit, but not across units" {
 test "a space or a separator can't be all that tells two units apart" {
   // "1 m" could be either of these, and so could the first part of "1m, 5s".
   months = Unit.symbol(each(" m", "m,"), 2_592_000)
-  expect Scheme { units: [Unit.symbol("s", 1), Unit.symbol("m", 60), months] }.validate() fails _
+  expect Scheme {
+    units: [Unit.symbol("s", 1), Unit.symbol("m", 60), months],
+  }.validate() fails :unclear_word(_)
 }
 
 test "nothing may be mistaken for part of a number" {

@@ -10,6 +10,7 @@ test "a message is safe to print, whatever it quotes" (drawn: Text) {
     "{Fault.wrong_form(text)}",
     "{Fault.backward_step(Probe { input: 0, label: text })}",
     "{BadScheme.shared_word(text)}",
+    "{BadScheme.unclear_word(text)}",
     "{BadScheme.repeated_phrase(text)}",
     "{BadScheme.unknown_clock_unit(text)}",
     "{BadScheme.has_digit(text)}",
