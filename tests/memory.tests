@@ -19,3 +19,16 @@ test "probing every input finds a stray label, in little memory" {
   expect report.findings.map(finding => finding.run.first) == [1_077_777]
   expect report.probe_count == 400_001
 }
+
+test "memory doesn't grow with the probes, however they're asked for" (
+  from: i32,
+  radius: u16,
+  offsets: [u16; 4],
+) {
+  landmarks = offsets.map(offset => Int(from) + offset)
+  to = Int(from) + 65_535
+  options = Options { from, to, radius: each(Int(radius), 1 << 56), landmarks }
+  report = check_in_little_memory(options)
+  expect report.is_finished()
+  expect options.radius < 32_767 or report.probe_count == 65_536
+}
