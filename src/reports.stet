@@ -3,8 +3,8 @@
 import ./judging { Finding }
 import ./sweeping { Run, Transition, transitions_between }
 
-// Both lists are in the order of their inputs.
-pub data Report { runs: List<Run>, findings: List<Finding>, probe_count: Int }
+// Both lists are in the order of their inputs. A range can have more inputs than an Int can count.
+pub data Report { runs: List<Run>, findings: List<Finding>, probe_count: i128 }
 
 pub fn Report.transitions(self) -> List<Transition> {
   claim never panics

@@ -21,55 +21,38 @@ pub data Options {
 // A unit's size times its limit may be far outside an Int.
 const furthest_landmark: i128 = i128(Int.max_value()) * Int.max_value()
 
-type Landmark = i128 where -furthest_landmark <= it <= furthest_landmark
+pub type Landmark = i128 where -furthest_landmark <= it <= furthest_landmark
 
-// Returns the inputs to probe, in rising order, from one end of the range to the other.
-pub fn choose_seeds(scheme: Scheme, options: Options) -> List<Int> {
-  claim result.first() == options.from and result.last() == options.to
-  claim every at in 1..result.size { result[at - 1] < result[at] }
+// The two ends of the range, and each input between them that's within the radius of a landmark.
+// They're worked out one at a time, since there may be billions.
+pub data Seeds { from: Int, to: Int, radius: Size, landmarks: List<Landmark> }
+  where from <= to and landmarks.is_sorted()
+
+pub fn choose_seeds(scheme: Scheme, options: Options) -> Seeds {
+  claim result.from == options.from and result.to == options.to
   claim every input in options.from..=options.to {
-    if is_near_landmark(scheme, options, input) { result.has(input) }
+    if is_near_landmark(scheme, options, input) { result.is_near(input) }
   }
 
-  var seeds: List<Int> = [options.from]
-  landmarks = all_landmarks(scheme, options).sorted()
-  for done, landmark in landmarks {
-    invariant seeds.first() == options.from and seeds[seeds.size - 1] <= options.to
-    invariant if landmarks[..done].has(options.to) { seeds.last() == options.to }
-    invariant every at in 0..done { has_all_near(seeds, landmarks[at], options) }
-
-    // What the next landmark skips, as being before the last seed, is there already.
-    invariant seeds[seeds.size - 1] == options.from
-      or (done > 0 and seeds[seeds.size - 1] <= landmarks[done - 1] + options.radius)
-
-    add_seeds_around(edit seeds, landmark, options)
-  }
-
-  seeds
+  Options { from, to, radius, .. } = options
+  Seeds { from, to, radius, landmarks: all_landmarks(scheme, options).sorted() }
 }
 
-// Adds only what's in range and beyond the last seed, since neighborhoods overlap.
-fn add_seeds_around(edit seeds: List<Int>, landmark: Landmark, options: Options) {
-  require seeds.size > 0
-  spec reached = old seeds[seeds.size - 1]
-
-  claim seeds.size >= old seeds.size and every at, seed in old seeds { seeds[at] == seed }
-  claim every at in old seeds.size..seeds.size { seeds[at - 1] < seeds[at] }
-  claim reached <= seeds[seeds.size - 1] <= max(reached, options.to)
-  claim if landmark == options.to { seeds[seeds.size - 1] >= options.to }
-  claim seeds[seeds.size - 1] <= max(reached, landmark + options.radius)
-  claim every input in reached + 1..=options.to {
-    if options.is_near(input, landmark) { seeds.has(input) }
+// Returns the first seed that's beyond this input.
+pub fn Seeds.after(self, input: Int) -> Int? {
+  claim (result is none) == (input >= @to)
+  claim if result is some(seed) {
+    input < seed <= @to and every skipped in input + 1..seed { not @is_near(skipped) }
   }
 
-  first = max(landmark - options.radius, i128(seeds[seeds.size - 1]) + 1)
-  last = min(landmark + options.radius, i128(options.to))
-  if first > last { return }
-  for input in Int(first)..=Int(last) { seeds.push(input) }
+  if input >= @to { return none }
+  behind = i128(input) - @radius
+  passed = @landmarks.partition_point(landmark => landmark <= behind)
+  next = @landmarks.get(passed) else return @to
+  Int(min(max(next - @radius, i128(input) + 1), i128(@to)))
 }
 
 fn all_landmarks(scheme: Scheme, options: Options) -> List<Landmark> {
-  claim result.has(options.to)
   claim every input: Int {
     if is_near_landmark(scheme, options, input) {
       any landmark in result { options.is_near(input, landmark) }
@@ -137,10 +120,18 @@ spec fn Options.is_near(self, input: Int, landmark: Int) -> Bool {
   landmark - @radius <= input <= landmark + @radius
 }
 
-spec fn has_all_near(seeds: [Int], landmark: Int, options: Options) -> Bool {
-  every input in options.from..=options.to {
-    if options.is_near(input, landmark) { seeds.has(input) }
-  }
+pub spec fn Seeds.is_near(self, input: Int) -> Bool {
+  any landmark in @landmarks { landmark - @radius <= input <= landmark + @radius }
+}
+
+// The number of seeds from this one on.
+pub spec fn Seeds.count_from(self, seed: Int) -> Int {
+  decreases @to - seed
+  claim 1 <= result <= max(@to - seed, 0) + 1
+
+  if not @from <= seed < @to { return 1 }
+  next = @after(seed) else return 1
+  1 + @count_from(next)
 }
 
 spec fn has_boundaries(sizes: [Int], unit: Unit) -> Bool {

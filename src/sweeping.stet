@@ -1,6 +1,8 @@
 // Finds where a formatter's label changes. It only compares labels, and knows nothing of what they
 // mean, so it maps unreadable ones like any other.
 
+import ./seeding { Seeds }
+
 // The inputs first and last both give this label, as did every probe between them.
 pub data Run { first: Int, last: Int, label: Text }
 
@@ -11,20 +13,21 @@ pub data Transition { before: Probe, after: Probe }
 
 // Bisecting takes up to 64 probes for each label, so probes that agree are merged into runs as they
 // come, and memory grows only with the labels.
-pub data Sweep { runs: List<Run> = [], probe_count: Int = 0 }
+pub data Sweep { runs: List<Run> = [], probe_count: i128 = 0 }
 
 // Probes every seed, and bisects between neighbors whose labels differ. Once it has located
 // max_transitions changes it stops bisecting, but still probes the other seeds.
-pub fn sweep<E>(seeds: [Int], max_transitions: Size, format: fn(Int) -> Text fails E) -> Sweep
+pub fn sweep<E>(seeds: Seeds, max_transitions: Size, format: fn(Int) -> Text fails E) -> Sweep
     fails E {
-  require every at in 1..seeds.size { seeds[at - 1] < seeds[at] }
   claim if succeeds {
     are_in_order(result.runs) and touch(result.runs, max_transitions)
   }
 
-  claim if succeeds and seeds.size > 0 { spans(result.runs, seeds[0], seeds[seeds.size - 1]) }
+  claim if succeeds { spans(result.runs, seeds.from, seeds.to) }
   claim if succeeds {
-    every seed in seeds { was_probed(seed) }
+    every input in seeds.from..=seeds.to {
+      if seeds.is_near(input) { was_probed(input) }
+    }
   }
 
   claim if succeeds {
@@ -43,18 +46,26 @@ pub fn sweep<E>(seeds: [Int], max_transitions: Size, format: fn(Int) -> Text fai
 
   claim if succeeds { result.probe_count == call_formatter.calls.size }
   claim if succeeds {
-    result.probe_count <= seeds.size + most_bisections(result.runs)
+    result.probe_count <= seeds.count_from(seeds.from) + most_bisections(result.runs)
   }
 
-  var found = Sweep {}
-  for at, seed in seeds {
+  var found = Sweep {}, seed = seeds.from
+  spec var at = 0
+  loop {
+    decreases seeds.to - seed
+    invariant seeds.from <= seed <= seeds.to
+    invariant at >= 0 and at + seeds.count_from(seed) == seeds.count_from(seeds.from)
+    invariant every input in seeds.from..seed {
+      if seeds.is_near(input) { was_probed(input) }
+    }
+
     invariant are_in_order(found.runs) and touch(found.runs, max_transitions)
     invariant found.probe_count == call_formatter.calls.size
     invariant found.probe_count <= at + most_bisections(found.runs)
-    invariant if at == 0 {
-      found.runs.size == 0
+    invariant if found.runs.last() is some(run) {
+      found.runs[0].first == seeds.from and run.last < seed
     } else {
-      spans(found.runs, seeds[0], seeds[at - 1])
+      seed == seeds.from
     }
 
     invariant every run in found.runs {
@@ -76,15 +87,15 @@ pub fn sweep<E>(seeds: [Int], max_transitions: Size, format: fn(Int) -> Text fai
       }
 
       invariant if found.runs.last() is some(run) {
-        found.runs[0].first == seeds[0] and every probe in ahead { run.last < probe.input }
+        found.runs[0].first == seeds.from and every probe in ahead { run.last < probe.input }
       } else {
-        at == 0 and ahead.size == 1
+        seed == seeds.from and ahead.size == 1
       }
 
       invariant if ahead.size > 0 {
         ahead[0].input == seed
       } else {
-        spans(found.runs, seeds[0], seed)
+        spans(found.runs, seeds.from, seed)
       }
 
       invariant every probe in ahead { was_given(probe.input, probe.label) }
@@ -105,9 +116,10 @@ pub fn sweep<E>(seeds: [Int], max_transitions: Size, format: fn(Int) -> Text fai
         found.add(ahead.remove(ahead.size - 1))
       }
     }
-  }
 
-  found
+    seed = seeds.after(seed) else return found
+    spec at += 1
+  }
 }
 
 // Returns the middle of the gap before this probe, if the label changes somewhere in that gap.

@@ -1,11 +1,16 @@
 fn hundreds(input: Int) -> Text { "{input / 100}" }
 
+fn seeds_at(inputs: [Int]) -> Seeds {
+  landmarks = inputs.map(input => seeding.Landmark(input))
+  Seeds { from: inputs[0], to: inputs[inputs.size - 1], radius: 0, landmarks }
+}
+
 fn changes(found: Sweep) -> List<Int> {
   transitions_between(found.runs).map(transition => transition.after.input)
 }
 
 test "two seeds are enough to find each change between them" {
-  found = sweep([0, 250], 10, hundreds)
+  found = sweep(seeds_at([0, 250]), 10, hundreds)
   expect found.runs == [
     Run { first: 0, last: 99, label: "0" },
     Run { first: 100, last: 199, label: "1" },
@@ -20,7 +25,7 @@ test "two seeds are enough to find each change between them" {
 
 test "steps are found anywhere in an Int, and no input is probed twice" (steps: Set<Int>) {
   var probed = Set<Int>()
-  found = sweep([Int.min_value(), Int.max_value()], steps.size, input => {
+  found = sweep(seeds_at([Int.min_value(), Int.max_value()]), steps.size, input => {
     expect not probed.has(input)
     probed.add(input)
     "{steps.count(step => step <= input)}"
@@ -32,12 +37,12 @@ test "steps are found anywhere in an Int, and no input is probed twice" (steps: 
 }
 
 test "a label that comes back is seen only if a probe lands in between" {
-  expect changes(sweep([0, 45, 99], 10, input => "{40 <= input < 50}")) == [40, 50]
-  expect changes(sweep([0, 99], 10, input => "{40 <= input < 50}")) == []
+  expect changes(sweep(seeds_at([0, 45, 99]), 10, input => "{40 <= input < 50}")) == [40, 50]
+  expect changes(sweep(seeds_at([0, 99]), 10, input => "{40 <= input < 50}")) == []
 }
 
 test "past its limit, a sweep still probes its seeds and invents no transition" {
-  found = sweep([0, 999, 5000], 2, hundreds)
+  found = sweep(seeds_at([0, 999, 5000]), 2, hundreds)
   expect changes(found) == [100, 200]
   expect found.runs.last() == Run { first: 5000, last: 5000, label: "50" }
 }
@@ -45,7 +50,7 @@ test "past its limit, a sweep still probes its seeds and invents no transition" 
 data Refused { input: Int }
 
 test "a formatter's failure reaches the caller" {
-  expect sweep([0, 9], 10, input => if input == 4 {
+  expect sweep(seeds_at([0, 9]), 10, input => if input == 4 {
     fail Refused { input }
   } else {
     "{input}"
