@@ -22,6 +22,7 @@
    complaint. Every fault that I'm shown is true of its label, and names inputs that were probed.
 7. The inputs around each unit boundary are probed, and all of them are if I ask for that.
 8. A check ends, and only my own code can make it panic.
+9. My formatter is only given inputs in the range that I asked for.
 
 ## Other rules
 - A tie may round either way under `:nearest`.

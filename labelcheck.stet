@@ -62,6 +62,7 @@ pub fn check<E>(
   options: Options = Options {},
 ) -> Report fails BadScheme | Unfinished | E {
   claim (fails BadScheme) == not scheme.is_valid()
+  claim before sweeping.call_formatter(input, _) { options.from <= input <= options.to }
   claim if succeeds or fails Unfinished(_) { guarantees.probes_around_landmarks(scheme, options) }
   claim if succeeds { guarantees.is_faithful(scheme, result) }
   claim if fails Unfinished(stop) { guarantees.is_faithful(scheme, stop.report) }
@@ -74,7 +75,7 @@ pub fn check<E>(
   }
 
   // This one is only about a formatter that has no effects.
-  claim if succeeds {
+  claim if succeeds or fails Unfinished(_) {
     every sweeping.call_formatter(input, _) returned label { label == format(input) }
   }
 

@@ -17,7 +17,24 @@ pub fn check_any_formatter(scheme: Scheme, options: Options) -> Report {
   // Only the package big recurses, by halving a long number.
   claim never panics except ["deep recursion"]
 
+  // The claims of check are about call_formatter, so no call may go around it.
+  claim if succeeds or fails labelcheck.Unfinished(_) {
+    AnyFormatter.format.calls.size == sweeping.call_formatter.calls.size
+  }
+
+  claim (fails Refused) == (AnyFormatter.format failed Refused)
+
   labelcheck.check(scheme, input => AnyFormatter.format(input), options)
+}
+
+// What those claims see is just what the formatter did, even if it has effects.
+pub fn call_any_formatter(input: Int) -> Text {
+  claim AnyFormatter.format.calls.size == 1
+  claim if succeeds {
+    last AnyFormatter.format(input) returned label and label == result
+  }
+
+  sweeping.call_formatter(input, given => AnyFormatter.format(given))
 }
 
 // Any formatter whose label depends only on its input, so that a claim can speak of the inputs that

@@ -19,6 +19,7 @@ pub data Sweep { runs: List<Run> = [], probe_count: i128 = 0 }
 // max_transitions changes it stops bisecting, but still probes the other seeds.
 pub fn sweep<E>(seeds: Seeds, max_transitions: Size, format: fn(Int) -> Text fails E) -> Sweep
     fails E {
+  claim before call_formatter(input, _) { seeds.from <= input <= seeds.to }
   claim if succeeds {
     are_in_order(result.runs) and touch(result.runs, max_transitions)
   }
