@@ -4,6 +4,20 @@ test "the ready-made schemes are valid" {
   expect Scheme.binary_bytes().units.last() == Unit.symbol("EiB", 1 << 60)
 }
 
+fn sizes_of(scheme: Scheme, words: Str) -> List<Int> {
+  words.words().map(word => Int(scheme.units[scheme.rank_of(word) else panic("a known word")].size))
+}
+
+test "each ready-made word has its usual size" {
+  thousands = [1000, 1_000_000, 1_000_000_000, 1_000_000_000_000]
+  expect sizes_of(Scheme.counts(), "K M B T") == thousands
+  expect sizes_of(Scheme.decimal_bytes(), "KB MB GB TB") == thousands
+  expect sizes_of(Scheme.decimal_bytes(), "B kB PB EB") == [1, 1000, 10.pow(15), 10.pow(18)]
+  expect sizes_of(Scheme.binary_bytes(), "B KiB MiB GiB TiB PiB EiB")
+    == [1, 1 << 10, 1 << 20, 1 << 30, 1 << 40, 1 << 50, 1 << 60]
+  expect sizes_of(Scheme.durations(), "second minute hour day") == [1, 60, 3600, 86_400]
+}
+
 test "units have to exist, grow and have words" {
   expect Scheme { units: [] }.validate() fails :no_units
   expect Scheme { units: [Unit { size: 7, forms: [] }] }.validate() fails :no_words(7)
