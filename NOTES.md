@@ -8,6 +8,12 @@
   "1.0 MB" for 1,900,000. Needless digits that are right, as in "5.00 B", pass.
 - **Are negative inputs "whole numbers"?** They're allowed, but a sweep starts at 0 unless it's told
   otherwise.
+- **Is an untidy label offending, if it reads as the right quantity?** Taken as no, so "0:010" for ten
+  seconds, "0,500 KB" for 500,000 and "-0 B" all pass. They could be a new sort of fault, which would
+  also flag a formatter that pads with zeros on purpose.
+- **Is "12 months" a late rollover, with months of 30 days and years of 365?** Only if the unit has a
+  limit, since the label is less than a year. The alternative is to flag any label whose input has
+  reached the next unit.
 
 ## Rules that must always hold
 1. A transition that I'm shown is real: its two inputs are adjacent, and my formatter gives them the

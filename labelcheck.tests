@@ -76,6 +76,22 @@ test "max_transitions is exactly the number of changes that a sweep may need" {
   }) fails Unfinished { max_transitions: 4, .. }
 }
 
+test "max_transitions only limits bisecting, so a sweep that needs none finishes" {
+  report = check(Scheme.decimal_bytes(), hasty_size, Options { to: 150, max_transitions: 5 })
+  expect report.is_clean()
+  expect report.transitions().size == 150
+}
+
+test "where units don't divide evenly, a limit is needed to catch 12 months" {
+  var scheme = Scheme { units: [Unit.symbol("months", 30), Unit.symbol("years", 365)] }
+  a_year = Options { from: 365, to: 370 }
+  expect check(scheme, _ => "12 months", a_year).is_clean()
+
+  scheme.units[0].limit = 12
+  expect check(scheme, _ => "12 months", a_year).findings
+    == [finding(365, 370, "12 months", [:late_rollover("months")])]
+}
+
 test "a bad scheme is refused before the formatter runs" {
   expect check(Scheme { units: [] }, _ => panic("formatted")) fails BadScheme.no_units
   expect read_label(Scheme { units: [] }, "1") fails BadScheme.no_units
