@@ -90,6 +90,7 @@ pub fn check<E>(
   findings = judging.judge(scheme, runs)
   report = Report { runs, findings, probe_count }
   proof guarantees.runs_stand_for_their_inputs(scheme, report)
+  proof guarantees.runs_stand_for_their_steps(scheme, report)
   if not report.is_finished() {
     fail Unfinished { report, max_transitions: options.max_transitions }
   }

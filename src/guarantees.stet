@@ -1,6 +1,6 @@
 // What a check guarantees, in terms of the calls that it made to the formatter. None of this runs.
 
-import ./judging { Finding, flags_own_faults }
+import ./judging { Finding, flags_backward, flags_own_faults }
 import ./reports { Report }
 import ./schemes { Scheme }
 import ./seeding { Options, is_near_landmark }
@@ -69,10 +69,45 @@ spec fn flags_every_unreadable(scheme: Scheme, report: Report) -> Bool {
 spec fn flags_every_backward_step(scheme: Scheme, report: Report) -> Bool {
   every call_formatter(larger, _) returned label {
     every call_formatter(smaller, _) returned earlier_label {
-      if smaller < larger and reads_as_less(scheme, label, earlier_label) {
-        any finding in report.findings {
-          is_about(finding, larger, label)
-            and finding.faults.any(fault => fault is :backward_step(_))
+      if smaller < larger {
+        flags_step_from(scheme, report, earlier_label, larger, label)
+      }
+    }
+  }
+}
+
+spec fn flags_step_from(
+  scheme: Scheme,
+  report: Report,
+  earlier: Str,
+  input: Int,
+  label: Str,
+) -> Bool {
+  opaque
+  if reads_as_less(scheme, label, earlier) {
+    any finding in report.findings {
+      is_about(finding, input, label) and finding.faults.any(fault => fault is :backward_step(_))
+    }
+  }
+}
+
+pub proof fn runs_stand_for_their_steps(scheme: Scheme, report: Report) {
+  spec runs = report.runs
+
+  require are_in_order(runs)
+  require every later in 0..runs.size {
+    every earlier in 0..later {
+      if reads_as_less(scheme, runs[later].label, runs[earlier].label) {
+        flags_backward(report.findings, runs[later])
+      }
+    }
+  }
+
+  claim every later in runs {
+    every earlier in runs {
+      every input in later.first..=later.last {
+        if earlier.first < input {
+          flags_step_from(scheme, report, earlier.label, input, later.label)
         }
       }
     }
