@@ -3,7 +3,7 @@
 
 import ./labelcheck { Options, Report, Scheme, Transition }
 import ./src/guarantees
-import ./src/sweeping { covers }
+import ./src/sweeping { are_in_order, covers, spans }
 
 pub data Refused {}
 
@@ -51,22 +51,32 @@ pub fn check_pure_formatter(scheme: Scheme, options: Options) -> Report {
   }
 
   report = labelcheck.check(scheme, input => PureFormatter.format(input), options)
-  prove every run in report.runs {
-    options.from <= run.first <= run.last <= options.to
-      and PureFormatter.format(run.first) == run.label
-      and PureFormatter.format(run.last) == run.label
-  }
-
-  prove if never_returns_to_a_label(options) { labels_every_input(report) }
+  prove has_true_ends(report)
+  proof if never_returns_to_a_label(options) { ends_label_the_rest(options, report) }
   prove if probes_everything {
     every input in options.from..=options.to {
       covers(report.runs, input, PureFormatter.format(input))
     }
   }
 
-  prove if probes_everything { labels_every_input(report) }
+  proof if probes_everything { probes_label_every_input(options, report) }
   proof if labels_every_input(report) { every_change_ends_a_run(options, report) }
   report
+}
+
+proof fn ends_label_the_rest(options: Options, report: Report) {
+  require are_in_order(report.runs), spans(report.runs, options.from, options.to)
+  require never_returns_to_a_label(options), has_true_ends(report)
+  claim labels_every_input(report)
+}
+
+proof fn probes_label_every_input(options: Options, report: Report) {
+  require are_in_order(report.runs), spans(report.runs, options.from, options.to)
+  require every input in options.from..=options.to {
+    covers(report.runs, input, PureFormatter.format(input))
+  }
+
+  claim labels_every_input(report)
 }
 
 proof fn every_change_ends_a_run(options: Options, report: Report) {
@@ -85,7 +95,15 @@ proof fn every_change_ends_a_run(options: Options, report: Report) {
   }
 }
 
+spec fn has_true_ends(report: Report) -> Bool {
+  opaque
+  every run in report.runs {
+    PureFormatter.format(run.first) == run.label and PureFormatter.format(run.last) == run.label
+  }
+}
+
 spec fn never_returns_to_a_label(options: Options) -> Bool {
+  opaque
   every first in options.from..=options.to {
     every last in first..=options.to {
       if PureFormatter.format(first) == PureFormatter.format(last) {
@@ -96,12 +114,14 @@ spec fn never_returns_to_a_label(options: Options) -> Bool {
 }
 
 spec fn labels_every_input(report: Report) -> Bool {
+  opaque
   every run in report.runs {
     every input in run.first..=run.last { PureFormatter.format(input) == run.label }
   }
 }
 
 spec fn has_every_change(options: Options, transitions: [Transition]) -> Bool {
+  opaque
   every input in options.from..options.to {
     if PureFormatter.format(input) != PureFormatter.format(input + 1) {
       any change in transitions { change.before.input == input }

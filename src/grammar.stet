@@ -133,6 +133,8 @@ pub proof fn names_one_unit(scheme: Scheme, text: Text, a: Part, b: Part, ending
 
   is_a_spelling(scheme, text, a, endings)
   is_a_spelling(scheme, text, b, endings)
+  prove not scheme.are_spelled_apart(scheme.units[a.rank], scheme.units[b.rank])
+  prove not scheme.are_spelled_apart(scheme.units[b.rank], scheme.units[a.rank])
 }
 
 proof fn is_a_spelling(scheme: Scheme, text: Text, part: Part, endings: [Text]) {

@@ -194,17 +194,20 @@ spec fn Scheme.has_clear_words(self) -> Bool {
 }
 
 spec fn Scheme.has_distinct_spellings(self) -> Bool {
+  opaque
   every i in 0..@units.size {
-    every j in 0..i {
-      every text: Text {
-        not (@is_spelling(text, @units[i]) and @is_spelling(text, @units[j]))
-      }
-    }
+    every j in 0..i { @are_spelled_apart(@units[i], @units[j]) }
   }
 }
 
+pub spec fn Scheme.are_spelled_apart(self, a: Unit, b: Unit) -> Bool {
+  opaque
+  every text: Text { not (@is_spelling(text, a) and @is_spelling(text, b)) }
+}
+
 // The text could be all that lies between a number of this unit and the next number, or the end.
-pub spec fn Scheme.is_spelling(self, text: [u8], unit: Unit) -> Bool {
+pub spec fn Scheme.is_spelling(self, text: Text, unit: Unit) -> Bool {
+  opaque
   any form in unit.forms {
     any gap in gaps {
       text == gap + form.word
