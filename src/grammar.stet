@@ -133,18 +133,11 @@ pub proof fn names_one_unit(scheme: Scheme, text: Text, a: Part, b: Part, ending
 
   is_a_spelling(scheme, text, a, endings)
   is_a_spelling(scheme, text, b, endings)
-  prove not scheme.are_spelled_apart(scheme.units[a.rank], scheme.units[b.rank])
-  prove not scheme.are_spelled_apart(scheme.units[b.rank], scheme.units[a.rank])
 }
 
 proof fn is_a_spelling(scheme: Scheme, text: Text, part: Part, endings: [Text]) {
   require endings == [""] or endings == scheme.separators, spells_unit(scheme, text, part, endings)
   claim scheme.is_spelling(text, scheme.units[part.rank])
-
-  word = part.word else return
-  prove any ending in endings {
-    any gap in gaps { text == gap + word + ending }
-  }
 }
 
 pub proof fn spells_one_more(
@@ -167,6 +160,7 @@ pub proof fn is_zero_or_a_step(scheme: Scheme, parts: [Part], digits: Int, place
   require are_parts(scheme, parts), is_total(scheme, parts, digits, places)
   claim digits == 0 or digits >= scheme.units[parts[parts.size - 1].rank].size
 
+  // The earlier parts have larger units, so each of them is zero or at least a step.
   last = parts[parts.size - 1]
   step = scheme.units[last.rank].size
   sum_is_zero_or_a_step(scheme, parts[..parts.size - 1], step)

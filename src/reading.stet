@@ -190,6 +190,7 @@ fn read_numeral(scheme: Scheme, text: Str) -> (Numeral, Str) fails Unreadable {
   (first_group, after) = digits_after("", text) else fail :no_number
   var numeral = Numeral { whole: first_group }, rest = after
   while digits_after(scheme.group_mark, rest) is some((group, after_group)) {
+    // The digits so far are grouped in threes, unless there were too many to be a first group.
     invariant if first_group.size > 3 {
       text == numeral.whole + rest
     } else {

@@ -159,6 +159,8 @@ proof fn ends_stand_for_one(scheme: Scheme, reading: Reading, run: Run, input: I
     shown = reading.quantity
     promise = promise_for(scheme, parts)
     unit_size = scheme.units[parts[parts.size - 1].rank].size
+
+    // No label shows part of a step, which rounding_has_no_gap requires.
     grammar.is_zero_or_a_step(scheme, parts, shown.digits.value().abs(), shown.places)
 
     // A promise that's kept at both ends is kept between them.
