@@ -1,19 +1,9 @@
 # Notes
 
 ## Open questions
-- **Can "every label change" be found without trying every input?** Only if the formatter never
-  returns to a label that it has left. A stray label between two probes that agree goes unseen, so
-  the tester can widen the probing, up to every input.
-- **What is "misleading precision"?** Taken to be digits that the input doesn't bear out, such as
-  "1.0 MB" for 1,900,000. Needless digits that are right, as in "5.00 B", pass.
-- **Are negative inputs "whole numbers"?** They're allowed, but a sweep starts at 0 unless it's told
-  otherwise.
 - **Is an untidy label offending, if it reads as the right quantity?** Taken as no, so "0:010" for ten
   seconds, "0,500 KB" for 500,000 and "-0 B" all pass. They could be a new sort of fault, which would
   also flag a formatter that pads with zeros on purpose.
-- **Is "12 months" a late rollover, with months of 30 days and years of 365?** Only if the unit has a
-  limit, since the label is less than a year. The alternative is to flag any label whose input has
-  reached the next unit.
 
 ## Rules that must always hold
 1. A transition that I'm shown is real: its two inputs are adjacent, and my formatter gives them the
@@ -31,6 +21,12 @@
 9. My formatter is only given inputs in the range that I asked for.
 
 ## Other rules
+- A stray label between two probes that agree may go unseen, unless every input is probed.
+- Misleading precision means digits that the input doesn't bear out, such as "1.0 MB" for 1,900,000.
+  Needless digits that are right, as in "5.00 B", pass.
+- Negative inputs are allowed, and a sweep starts at 0 by default.
+- With months of 30 days and years of 365, "12 months" is a late rollover only if the unit has a
+  limit of 12 or less.
 - A tie may round either way under `:nearest`.
 - The English singular follows only a plain 1, so "1.0 hours" is right and "1.0 hour" is wrong.
 - A label with several parts is as precise as its last, so "1h" may stand for more inputs than "1h 0m".

@@ -87,7 +87,10 @@ test "where units don't divide evenly, a limit is needed to catch 12 months" {
   a_year = Options { from: 365, to: 370 }
   expect check(scheme, _ => "12 months", a_year).is_clean()
 
-  scheme.units[0].limit = 12
+  scheme.units[0].limit = 13
+  expect check(scheme, _ => "12 months", a_year).is_clean()
+
+  scheme.units[0].limit = each(11, 12)
   expect check(scheme, _ => "12 months", a_year).findings
     == [finding(365, 370, "12 months", [:late_rollover("months")])]
 }
