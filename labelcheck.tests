@@ -100,6 +100,13 @@ test "a bad scheme is refused before the formatter runs" {
   expect read_label(Scheme { units: [] }, "1") fails BadScheme.no_units
 }
 
+test "a list of units may run past the largest Int" {
+  scheme = Scheme.powers(1024, ["B", "KB", "MB", "GB", "TB", "PB", "EB", "ZB", "YB"])
+  expect scheme.units.map(unit => unit.forms[0].word) == ["B", "KB", "MB", "GB", "TB", "PB", "EB"]
+  expect read_label(scheme, "1 EB") == Quantity.from_int(1_152_921_504_606_846_976)
+  expect read_label(scheme, "1 ZB") fails Unreadable.unknown_word("ZB")
+}
+
 test "a label can be read on its own" {
   expect "{read_label(Scheme.binary_bytes(), "1.1 KiB")}" == "1126.4"
   expect read_label(Scheme.binary_bytes(), "KiB") fails Unreadable.no_number
