@@ -1,5 +1,6 @@
 // This file is only here for its proofs. A function that takes a closure is proved for the closures
-// that the package gives it, so this gives check one that may return anything, or fail.
+// that the package gives it, so this gives check one that may return anything, or fail. It
+// calls Scheme.powers with any list of symbols too.
 
 import ./labelcheck { Options, Report, Scheme, Transition }
 import ./src/guarantees
@@ -35,6 +36,15 @@ pub fn call_any_formatter(input: Int) -> Text {
   }
 
   sweeping.call_formatter(input, given => AnyFormatter.format(given))
+}
+
+// A require that refused some lists would leave the claims of Scheme.powers true, but not this one.
+pub fn powers_of_any_list(base: Int, symbols: [Str]) -> Scheme {
+  require base >= 2
+  claim terminates
+  claim never panics
+
+  Scheme.powers(base, symbols)
 }
 
 // Any formatter whose label depends only on its input, so that a claim can speak of the inputs that

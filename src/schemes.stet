@@ -151,6 +151,13 @@ pub fn Scheme.durations() -> Scheme {
 pub fn Scheme.powers(base: Int, symbols: [Str]) -> Scheme {
   require base >= 2
   require symbols.is_empty() or base.checked_pow(symbols.size - 1) is not none
+  claim every at in 0..symbols.size {
+    (at < result.units.size) == (base.power(at) <= Int.max_value())
+  }
+
+  claim every at, unit in result.units {
+    at < symbols.size and unit.size == base.power(at) and unit.is_called(symbols[at])
+  }
 
   Scheme { units: List.filled_by(symbols.size, at => Unit.symbol(symbols[at], base.pow(at))) }
 }
