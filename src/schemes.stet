@@ -147,10 +147,10 @@ pub fn Scheme.durations() -> Scheme {
   }
 }
 
-// Symbols for 1, base, base squared and so on. The largest has to fit in an Int.
+// Symbols for 1, base, base squared and so on. Each symbol whose size doesn't fit in an Int is left
+// out, so a label that uses one is unreadable.
 pub fn Scheme.powers(base: Int, symbols: [Str]) -> Scheme {
   require base >= 2
-  require symbols.is_empty() or base.checked_pow(symbols.size - 1) is not none
   claim every at in 0..symbols.size {
     (at < result.units.size) == (base.power(at) <= Int.max_value())
   }
@@ -159,7 +159,13 @@ pub fn Scheme.powers(base: Int, symbols: [Str]) -> Scheme {
     at < symbols.size and unit.size == base.power(at) and unit.is_called(symbols[at])
   }
 
-  Scheme { units: List.filled_by(symbols.size, at => Unit.symbol(symbols[at], base.pow(at))) }
+  var units = List<Unit>()
+  for at, symbol in symbols {
+    size = base.checked_pow(at) else break
+    units.push(Unit.symbol(symbol, size))
+  }
+
+  Scheme { units }
 }
 
 // The claims are written in terms of these definitions.
