@@ -12,6 +12,7 @@ pub spec fn is_spelled_by(scheme: Scheme, reading: Reading, label: [u8]) -> Bool
     :phrase(phrase) => scheme.phrases.has(phrase) and phrase.label == label
     :parts(parts) => (every phrase in scheme.phrases { phrase.label != label })
       and spells(scheme, label[sign_size(label)..], parts)
+      and reading.has_minus == (sign_size(label) > 0)
       and if sign_size(label) > 0 { digits <= 0 } else { digits >= 0 }
   }
 }
@@ -76,7 +77,7 @@ pub spec fn spells_clock(scheme: Scheme, fields: [[u8]], parts: [Part]) -> Bool 
     and 2 <= fields.size
     and fields.size == parts.size
     and every at, part in parts {
-      spells_number(scheme, fields[at], part.numeral)
+      spells_number(scheme, fields[at], part.numeral, part.is_grouped)
         and (at == 0 or part.numeral.whole.size >= 2)
         and part.rank == last.rank + parts.size - 1 - at
         and part.word is none
@@ -96,7 +97,7 @@ pub spec fn spells_parts(scheme: Scheme, text: [u8], parts: [Part], endings: [Te
 
 spec fn spells_part(scheme: Scheme, text: [u8], part: Part, endings: [Text]) -> Bool {
   any cut in 0..=text.size {
-    spells_number(scheme, text[..cut], part.numeral)
+    spells_number(scheme, text[..cut], part.numeral, part.is_grouped)
       and spells_unit(scheme, text[cut..], part, endings)
   }
 }
@@ -113,9 +114,13 @@ pub spec fn is_word_for(scheme: Scheme, word: [u8], rank: Int) -> Bool {
   scheme.units.get(rank) is some(unit) and unit.is_called(word)
 }
 
-pub spec fn spells_number(scheme: Scheme, text: [u8], numeral: Numeral) -> Bool {
+pub spec fn spells_number(scheme: Scheme, text: [u8], numeral: Numeral, is_grouped: Bool) -> Bool {
   fraction = if numeral.decimals.size > 0 { scheme.decimal_mark + numeral.decimals } else { "" }
-  text == numeral.whole + fraction or text == in_threes(numeral.whole, scheme.group_mark) + fraction
+  if is_grouped {
+    numeral.whole.size > 3 and text == in_threes(numeral.whole, scheme.group_mark) + fraction
+  } else {
+    text == numeral.whole + fraction
+  }
 }
 
 pub spec fn in_threes(digits: [u8], mark: [u8]) -> [u8] {
@@ -150,7 +155,8 @@ pub proof fn spells_one_more(
   endings: [Text],
 ) {
   require spells_parts(scheme, done, parts, scheme.separators)
-  require spells_number(scheme, number, part.numeral), spells_unit(scheme, unit, part, endings)
+  require spells_number(scheme, number, part.numeral, part.is_grouped)
+  require spells_unit(scheme, unit, part, endings)
   claim spells_parts(scheme, done + number + unit, parts + [part], endings)
 }
 

@@ -11,15 +11,18 @@ import ./units { Numeral }
 // One number and its unit. "1h 30m" has two parts.
 pub data Part {
   numeral: Numeral,
-  word: Text?,  // A field of a clock has none.
-  rank: Size,   // The unit's position in the scheme.
+  is_grouped: Bool,  // Whether the number has a group mark.
+  word: Text?,       // A field of a clock has none.
+  rank: Size,        // The unit's position in the scheme.
 }
 
 // The parts go from larger units to smaller, and only the last has decimals.
 pub type Parts = List<Part> where it.size > 0
 
 pub type Shape = parts(Parts) | phrase(Phrase)
-pub data Reading { quantity: Quantity, shape: Shape }
+
+// A quantity of zero has no sign, though its label may. A phrase's text is never taken for a sign.
+pub data Reading { quantity: Quantity, shape: Shape, has_minus: Bool = false }
 
 pub type Unreadable =
   | no_number
@@ -58,8 +61,9 @@ pub fn read_label(scheme: Scheme, label: Str) -> Reading fails Unreadable {
   prove unsigned == label[grammar.sign_size(label)..]
   parts = read_unsigned(scheme, unsigned)
   var quantity = total(scheme, parts)
-  if unsigned.size < label.size { quantity.digits = quantity.digits.neg() }
-  Reading { quantity, shape: :parts(parts) }
+  has_minus = unsigned.size < label.size
+  if has_minus { quantity.digits = quantity.digits.neg() }
+  Reading { quantity, shape: :parts(parts), has_minus }
 }
 
 fn read_unsigned(scheme: Scheme, text: Str) -> List<Part> fails Unreadable {
@@ -119,12 +123,12 @@ fn read_parts(scheme: Scheme, text: Str) -> List<Part> fails Unreadable {
     decreases rest.size
     invariant text == done + rest and grammar.spells_parts(scheme, done, parts, scheme.separators)
 
-    (numeral, after) = read_numeral(scheme, rest)
+    (numeral, is_grouped, after) = read_numeral(scheme, rest)
     spec number = rest[..rest.size - after.size]
     end = after.find_in(digit_set) else after.size
     rest = after[end..]
     endings: [Text] = if rest.is_empty() { no_separator } else { scheme.separators }
-    part = named_part(scheme, numeral, after[..end], endings)
+    part = named_part(scheme, numeral, is_grouped, after[..end], endings)
     proof grammar.spells_one_more(scheme, done, parts, number, after[..end], part, endings)
     spec done = done + number + after[..end]
     parts.push(part)
@@ -134,10 +138,17 @@ fn read_parts(scheme: Scheme, text: Str) -> List<Part> fails Unreadable {
 
 // The tail is all that lies between this number and the next: perhaps a space, then a word, and
 // then one of the endings.
-fn named_part(scheme: Scheme, numeral: Numeral, tail: Str, endings: [Text]) -> Part
-    fails Unreadable {
+fn named_part(
+  scheme: Scheme,
+  numeral: Numeral,
+  is_grouped: Bool,
+  tail: Str,
+  endings: [Text],
+) -> Part fails Unreadable {
   claim if succeeds {
-    result.numeral == numeral and grammar.spells_unit(scheme, tail, result, endings)
+    result.numeral == numeral
+      and result.is_grouped == is_grouped
+      and grammar.spells_unit(scheme, tail, result, endings)
   }
 
   // The space may also be the start of a word such as " KB", or of the ending after an empty word.
@@ -146,7 +157,7 @@ fn named_part(scheme: Scheme, numeral: Numeral, tail: Str, endings: [Text]) -> P
     for ending in endings {
       word = text.strip_suffix(ending) else continue
       rank = scheme.rank_of(word) else continue
-      return Part { numeral, word, rank }
+      return Part { numeral, is_grouped, word, rank }
     }
   }
 
@@ -158,7 +169,7 @@ fn read_clock(scheme: Scheme, text: Str, last_rank: Size) -> List<Part> fails Un
   claim if succeeds {
     fields = text.parts(':')
     fields.size == result.size and every at, part in result {
-      grammar.spells_number(scheme, fields[at], part.numeral)
+      grammar.spells_number(scheme, fields[at], part.numeral, part.is_grouped)
         and (at == 0 or part.numeral.whole.size >= 2)
         and part.rank == last_rank + result.size - 1 - at
         and part.word is none
@@ -169,22 +180,24 @@ fn read_clock(scheme: Scheme, text: Str, last_rank: Size) -> List<Part> fails Un
   if last_rank + fields.size > scheme.units.size { fail :bad_clock }
   var parts = List<Part>()
   for at, field in fields {
-    (numeral, rest) = read_numeral(scheme, field) catch _ { fail :bad_clock }
+    (numeral, is_grouped, rest) = read_numeral(scheme, field) catch _ { fail :bad_clock }
 
     // A person could take "1:5" for either 1:05 or 1:50.
     if not rest.is_empty() or (at > 0 and numeral.whole.size < 2) { fail :bad_clock }
-    parts.push(Part { numeral, word: none, rank: last_rank + fields.size - 1 - at })
+    parts.push(Part { numeral, is_grouped, word: none, rank: last_rank + fields.size - 1 - at })
   }
 
   parts
 }
 
-// Returns the number at the start of the text, and what follows it.
-fn read_numeral(scheme: Scheme, text: Str) -> (Numeral, Str) fails Unreadable {
+// Returns the number at the start of the text, whether it has a group mark, and what follows it.
+fn read_numeral(scheme: Scheme, text: Str) -> (Numeral, Bool, Str) fails Unreadable {
   claim if succeeds { grammar.is_numeral(result.0) }
   claim if succeeds {
-    end = text.size - result.1.size
-    end > 0 and text[end..] == result.1 and grammar.spells_number(scheme, text[..end], result.0)
+    end = text.size - result.2.size
+    end > 0
+      and text[end..] == result.2
+      and grammar.spells_number(scheme, text[..end], result.0, result.1)
   }
 
   (first_group, after) = digits_after("", text) else fail :no_number
@@ -203,8 +216,10 @@ fn read_numeral(scheme: Scheme, text: Str) -> (Numeral, Str) fails Unreadable {
     rest = after_group
   }
 
-  (decimals, after_decimals) = digits_after(scheme.decimal_mark, rest) else return (numeral, rest)
-  (Numeral { ..numeral, decimals }, after_decimals)
+  is_grouped = numeral.whole.size > first_group.size
+  (decimals, after_decimals) =
+    digits_after(scheme.decimal_mark, rest) else return (numeral, is_grouped, rest)
+  (Numeral { ..numeral, decimals }, is_grouped, after_decimals)
 }
 
 const digit_set = ascii_set("0123456789")

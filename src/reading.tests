@@ -20,6 +20,15 @@ test "parts add up, and a sign covers them all" {
   expect amount(Scheme.durations(), "{each("-", "\u{2212}")}1 day 1 minute") == "-86460"
 }
 
+test "a reading keeps the sign of a zero, and which numbers were grouped" {
+  expect read_label(Scheme.counts(), each("-0", "\u{2212}0")).has_minus
+  expect not read_label(Scheme.counts(), "0").has_minus
+
+  timer = Scheme { ..Scheme.durations(), clock_ends_in: "seconds" }
+  reading = read_label(timer, each("1,000 minutes 1000 seconds", "1,000:1000"))
+  expect reading.shape is :parts(parts) and parts.map(part => part.is_grouped) == [true, false]
+}
+
 test "a scheme chooses its marks" {
   french = Scheme { ..Scheme.decimal_bytes(), decimal_mark: ",", group_mark: " " }
   expect amount(french, "1 234,5 kB") == "1234500"
