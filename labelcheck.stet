@@ -16,6 +16,7 @@ import ./src/reports
 import ./src/schemes
 import ./src/seeding
 import ./src/sweeping
+import ./src/tidiness
 import ./src/units
 import ./src/verdicts { meaning }
 
@@ -41,6 +42,7 @@ pub type Transition = sweeping.Transition
 pub type Probe = sweeping.Probe
 pub type Quantity = quantity.Quantity
 pub type Unreadable = reading.Unreadable
+pub type Untidy = tidiness.Untidy
 pub type BadScheme = schemes.BadScheme
 
 // The formatter has more label changes than the options allow. This is a failure so that it can't

@@ -3,12 +3,14 @@
 import ./quoting { quoted }
 import ./reading { Unreadable }
 import ./sweeping { Probe }
+import ./tidiness { Untidy }
 
 pub type Fault =
   | unreadable(Unreadable)
   | late_rollover(Text)  // "1000 KB" or "1h 60m". Like the next two, it holds the word at fault.
   | early_rollover(Text)  // "0.9 MB" or "0 hours".
   | wrong_form(Text)  // "1 hours".
+  | untidy(Untidy)  // "0:010", "-0 KB" or "0,500 KB".
   | misleading_precision(Int)  // "1.0 MB" for 1,900,000. Like the next, it holds such an input.
   | inaccurate(Int)  // The label is beyond max_error, max_relative_error or its phrase's range.
   | backward_step(Probe)  // It holds a smaller input whose label reads as more.
@@ -20,6 +22,7 @@ pub fn Fault.title(self) -> Text {
     :late_rollover(_) => "late rollover"
     :early_rollover(_) => "early rollover"
     :wrong_form(_) => "wrong form"
+    :untidy(_) => "untidy"
     :misleading_precision(_) => "misleading precision"
     :inaccurate(_) => "inaccurate"
     :backward_step(_) => "backward step"
@@ -33,6 +36,7 @@ pub Fault is Shown {
       :late_rollover(_) => "the number is too large for its unit"
       :early_rollover(_) => "the number is less than one"
       :wrong_form(word) => "{quoted(word)} doesn't go with its number"
+      :untidy(kind) => "{kind}"
       :misleading_precision(input) => "{input} doesn't round to these digits"
       :inaccurate(input) => "it's further from {input} than was promised"
       :backward_step(earlier) => "{earlier.input} already gave {quoted(earlier.label)}"

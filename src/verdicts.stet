@@ -8,6 +8,7 @@ import ./quantity { is_less }
 import ./reading { Part, Parts, Reading, read_label }
 import ./schemes { Scheme }
 import ./sweeping { Run }
+import ./tidiness { Untidy }
 
 // What the label reads as, or none if it's unreadable.
 pub fn meaning(scheme: Scheme, label: Str) -> Reading? {
@@ -32,6 +33,7 @@ pub spec fn is_own_fault(scheme: Scheme, reading: Reading, run: Run, fault: Faul
     :inaccurate(input) => ends.has(input) and is_inaccurate(scheme, reading, input)
     :late_rollover(_) | :early_rollover(_) | :wrong_form(_) =>
       reading.shape is :parts(parts) and is_wording_fault(scheme, parts, fault)
+    :untidy(kind) => is_untidy(scheme, reading, kind)
     :unreadable(_) | :backward_step(_) => false
   }
 }
@@ -39,7 +41,14 @@ pub spec fn is_own_fault(scheme: Scheme, reading: Reading, run: Run, fault: Faul
 // The faults leave out none of the label's own, for any input in the run.
 pub spec fn has_own_faults(scheme: Scheme, reading: Reading, run: Run, faults: [Fault]) -> Bool {
   (if reading.shape is :parts(parts) { has_wording_faults(scheme, parts, faults) })
+    and has_untidy_faults(scheme, reading, faults)
     and has_accuracy_faults(scheme, reading, run, faults)
+}
+
+pub spec fn has_untidy_faults(scheme: Scheme, reading: Reading, faults: [Fault]) -> Bool {
+  every kind: Untidy {
+    if is_untidy(scheme, reading, kind) { faults.count(fault => fault == :untidy(kind)) == 1 }
+  }
 }
 
 spec fn has_accuracy_faults(scheme: Scheme, reading: Reading, run: Run, faults: [Fault]) -> Bool {
@@ -114,6 +123,31 @@ spec fn has_wrong_form(scheme: Scheme, part: Part) -> Bool {
 // A field of a clock has no word, so any word for its unit names it.
 spec fn names(scheme: Scheme, word: [u8], part: Part) -> Bool {
   if part.word is some(own) { word == own } else { grammar.is_word_for(scheme, word, part.rank) }
+}
+
+pub spec fn is_untidy(scheme: Scheme, reading: Reading, kind: Untidy) -> Bool {
+  reading.shape is :parts(parts) and match kind {
+    :clock_padding => any at in 1..parts.size { is_badly_padded(scheme, parts[at]) }
+    :minus_zero => reading.has_minus and reading.quantity.digits.value() == 0
+    :zero_group => any part in parts { part.is_grouped and part.numeral.whole.starts_with("0") }
+  }
+}
+
+// The part is a field of a clock, and has too few digits, or a leading zero that it doesn't need.
+spec fn is_badly_padded(scheme: Scheme, part: Part) -> Bool {
+  digits = part.numeral.whole
+  part.word is none
+    and (is_wider_than(scheme, part.rank, digits.size)
+      or (digits.starts_with("0") and not is_wider_than(scheme, part.rank, digits.size - 1)))
+}
+
+// A field of this rank needs more than that many digits. It needs at least two, and enough for any
+// whole number of its unit that's less than one of the next unit up.
+pub spec fn is_wider_than(scheme: Scheme, rank: Int, digits: Int) -> Bool {
+  digits < 2
+    or (scheme.units.get(rank) is some(unit)
+      and scheme.units.get(rank + 1) is some(next)
+      and power(10, digits) * unit.size < next.size)
 }
 
 // The digits aren't the promised rounding of the input. The label's last unit sets the precision.

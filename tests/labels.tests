@@ -40,7 +40,17 @@ table Separator | gap: Str {
   both          | ", and "
 }
 
-pub data Style { marks: Marks, is_grouped: Bool, minus: Minus, space: Space, separator: Separator }
+// The widest field of a clock, on the binary ladder, has 13 digits.
+type Padding = Int where 0 <= it <= 15
+
+pub data Style {
+  marks: Marks,
+  is_grouped: Bool,
+  minus: Minus,
+  space: Space,
+  separator: Separator,
+  padding: [Padding?; 3],  // How many whole digits each unit's number is padded to.
+}
 
 pub type Places = Int where 0 <= it <= 3
 
@@ -78,20 +88,28 @@ pub fn Display.thousandths(self, ladder: Ladder) -> i128 {
 pub fn Style.write(self, display: Display) -> Text {
   var label: Text = if display.is_negative { @minus.sign } else { "" }
   for at, field in display.fields {
+    number = @write_number(display, at)
     if display.is_clock {
-      label += if at == 0 { @write_number(field, 1) } else { ":{@write_number(field, 2)}" }
+      label += if at == 0 { number } else { ":{number}" }
     } else {
       if at > 0 { label += @separator.gap }
-      label += "{@write_number(field, 1)}{@space.gap}{field.word()}"
+      label += "{number}{@space.gap}{field.word()}"
     }
   }
 
   label
 }
 
-fn Style.write_number(self, field: Field, width: Size) -> Text {
-  digits = "{field.digits}".pad_start(width + field.places, '0')
-  point = digits.size - field.places
+// The digits of the field at that position, with its padding and its decimals, but no marks.
+pub fn Style.digits_of(self, display: Display, position: Size) -> Text {
+  field = display.fields[position]
+  fewest = if display.is_clock and position > 0 { 2 } else { 1 }
+  "{field.digits}".pad_start(max(@padding[field.rank] else 0, fewest) + field.places, '0')
+}
+
+fn Style.write_number(self, display: Display, position: Size) -> Text {
+  digits = @digits_of(display, position)
+  point = digits.size - display.fields[position].places
   var number = ""
   for at in 0..digits.size {
     if at == point { number += @marks.decimal }

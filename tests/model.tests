@@ -1,7 +1,9 @@
 // Compares the package with a model that tries every input of a generated formatter. The model is
 // told what each label shows, so it shares neither the reader nor the arithmetic.
 
-import labelcheck { Accuracy, Fault, Finding, Options, Phrase, Probe, Rounding, Run, Scheme, Share }
+import labelcheck {
+  Accuracy, Fault, Finding, Options, Phrase, Probe, Rounding, Run, Scheme, Share, Untidy,
+}
 import ./labels { Display, Field, Ladder, Places, Style, scheme_for }
 
 // A sweep covers this many inputs after its first, and can lie anywhere in an Int.
@@ -208,6 +210,23 @@ fn wording_faults(ladder: Ladder, rules: Rules, display: Display) -> List<Fault>
   faults
 }
 
+fn untidy_kinds(ladder: Ladder, style: Style, display: Display) -> List<Untidy> {
+  var kinds = List<Untidy>()
+  if display.is_negative and display.thousandths(ladder) == 0 { kinds.push(:minus_zero) }
+  for at, field in display.fields {
+    digits = style.digits_of(display, at)
+    whole = digits[..digits.size - field.places]
+    if style.is_grouped and whole.size > 3 and whole[0] == '0' { kinds.push(:zero_group) }
+    if display.is_clock and at > 0 {
+      largest = ladder.sizes[display.fields[at - 1].rank].ceil_div(ladder.sizes[field.rank]) - 1
+      tidy = (field.digits / 10.pow(field.places)).text().pad_start(max("{largest}".size, 2), '0')
+      if whole != tidy { kinds.push(:clock_padding) }
+    }
+  }
+
+  Untidy.all.filter(kind => kinds.has(kind))
+}
+
 fn accuracy_faults(ladder: Ladder, rules: Rules, display: Display, inputs: [Int]) -> List<Fault> {
   promise = rules.units[display.fields[0].rank]?.promise else rules.promise
   last = display.fields[display.fields.size - 1]
@@ -233,6 +252,7 @@ fn own_faults(formatter: Formatter, rules: Rules, run: Run) -> List<Fault> {
       if (furthest_under else furthest_over) is some(input) { [:inaccurate(input)] } else { [] }
     }
     :numbers(display) => wording_faults(formatter.ladder, rules, display)
+      + untidy_kinds(formatter.ladder, formatter.style, display).map(kind => Fault.untidy(kind))
       + accuracy_faults(formatter.ladder, rules, display, inputs)
   }
 }

@@ -1,6 +1,6 @@
 // Labels that read as the right quantity, but aren't written as they should be.
 
-import labelcheck { Accuracy, Options, Report, Run, Scheme, Unit, check }
+import labelcheck { Accuracy, Fault, Options, Report, Run, Scheme, Unit, check }
 
 fn clock_scheme() -> Scheme {
   Scheme {
@@ -12,9 +12,7 @@ fn clock_scheme() -> Scheme {
 
 fn offenders(report: Report) -> List<Run> { report.findings.map(finding => finding.run) }
 
-fn titles(report: Report) -> List<Text> {
-  report.findings.flat_map(finding => finding.faults.map(fault => fault.title()))
-}
+fn faults(report: Report) -> List<Fault> { report.findings.flat_map(finding => finding.faults) }
 
 fn clock_that_pads_ten(input: Int) -> Text {
   seconds = input % 60
@@ -27,7 +25,7 @@ test "a clock that pads ten is found" {
     Run { first: minutes * 60 + 10, last: minutes * 60 + 10, label: "{minutes}:010" }
   })
 
-  expect titles(report) == List.filled(60, "untidy")
+  expect faults(report) == List.filled(60, Fault.untidy(:clock_padding))
 }
 
 test "a clock's first field may be padded or not" {
@@ -49,7 +47,7 @@ test "milliseconds need three digits" {
   report = check(scheme, ms => stopwatch(ms, 2), options)
   inputs = List.filled_by(100, ms => ms) + List.filled_by(100, ms => 1000 + ms)
   expect offenders(report) == inputs.map(ms => Run { first: ms, last: ms, label: stopwatch(ms, 2) })
-  expect titles(report) == List.filled(200, "untidy")
+  expect faults(report) == List.filled(200, Fault.untidy(:clock_padding))
 }
 
 // Takes its sign from the input, and not from the number that it shows.
@@ -62,10 +60,10 @@ test "minus zero is found" {
   options = Options { from: -5000, to: 5000 }
   report = check(scheme, signed_size, options)
   expect offenders(report) == [Run { first: -499, last: -1, label: "-0 KB" }]
-  expect titles(report) == ["untidy"]
+  expect faults(report) == [:untidy(:minus_zero)]
 }
 
 test "a grouped number that starts with 0 is found" {
   report = check(Scheme.decimal_bytes(), _ => "0,500 KB", Options { from: 500_000, to: 500_000 })
-  expect titles(report) == ["untidy"]
+  expect faults(report) == [:untidy(:zero_group)]
 }
