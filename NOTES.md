@@ -1,9 +1,7 @@
 # Notes
 
 ## Open questions
-- **Is an untidy label offending, if it reads as the right quantity?** Taken as no, so "0:010" for ten
-  seconds, "0,500 KB" for 500,000 and "-0 B" all pass. They could be a new sort of fault, which would
-  also flag a formatter that pads with zeros on purpose.
+None.
 
 ## Rules that must always hold
 1. A transition that I'm shown is real: its two inputs are adjacent, and my formatter gives them the
@@ -19,6 +17,8 @@
 7. The inputs around each unit boundary are probed, and all of them are if I ask for that.
 8. A check ends, and only my own code can make it panic.
 9. My formatter is only given inputs in the range that I asked for.
+10. A probed label is called untidy exactly when it's of one of the three kinds in README.md.
+11. Being untidy never changes what a label reads as, and never hides another fault.
 
 ## Other rules
 - A stray label between two probes that agree may go unseen, unless every input is probed.
@@ -42,5 +42,8 @@
 - A decimal or group mark between digits is part of the number, even if it's also a separator.
 - In a scheme with a clock, any label that has a colon and isn't a phrase is read as a clock.
 - Each field of a clock after the first needs at least two digits, so "1:5" is unreadable.
+- A field's width comes from the sizes of the units, whatever their limits are.
+- Any number in a label can be a zero group, even a field that needs its zeros, as in "1:0,345".
+- A summary counts the three kinds of untidy label as one sort of fault, and each label once.
 - A label that comes back has a run for each stretch, and a summary counts it each time.
 - A message shows control characters and direction marks as escapes, such as `\u{d}`.

@@ -7,6 +7,7 @@ import ./quoting { quoted }
 import ./reading { Parts, Reading, read_label }
 import ./schemes { Scheme }
 import ./sweeping { Probe, Run, are_in_order }
+import ./tidiness { Untidy, untidy_faults }
 import ./verdicts { has_own_faults, is_deserved, is_own_fault, meaning, reads_as_less }
 import ./wording { wording_faults }
 
@@ -128,8 +129,16 @@ fn own_faults(scheme: Scheme, reading: Reading, run: Run) -> List<Fault> {
   }
 
   match reading.shape {
-    :parts(parts) =>
-      wording_faults(scheme, parts) + accuracy_faults(scheme, parts, reading.quantity, run)
+    :parts(parts) => {
+      wording = wording_faults(scheme, parts)
+      accuracy = accuracy_faults(scheme, parts, reading.quantity, run)
+      prove every kind: Untidy {
+        wording.count(fault => fault == :untidy(kind)) == 0
+          and accuracy.count(fault => fault == :untidy(kind)) == 0
+      }
+
+      wording + untidy_faults(scheme, reading) + accuracy
+    }
     :phrase(phrase) if run.first < phrase.from => [:inaccurate(run.first)]
     :phrase(phrase) if run.last > phrase.to => [:inaccurate(run.last)]
     :phrase(_) => []

@@ -1,6 +1,8 @@
 // Labels that read as the right quantity, but aren't written as they should be.
 
-import labelcheck { Accuracy, Fault, Options, Report, Run, Scheme, Unit, check }
+import labelcheck {
+  Accuracy, Fault, Options, Phrase, Probe, Quantity, Report, Run, Scheme, Unit, check,
+}
 
 fn clock_scheme() -> Scheme {
   Scheme {
@@ -13,6 +15,10 @@ fn clock_scheme() -> Scheme {
 fn offenders(report: Report) -> List<Run> { report.findings.map(finding => finding.run) }
 
 fn faults(report: Report) -> List<Fault> { report.findings.flat_map(finding => finding.faults) }
+
+fn faults_of(scheme: Scheme, label: Str, input: Int) -> List<Fault> {
+  faults(check(scheme, _ => label, Options { from: input, to: input }))
+}
 
 fn clock_that_pads_ten(input: Int) -> Text {
   seconds = input % 60
@@ -64,6 +70,80 @@ test "minus zero is found" {
 }
 
 test "a grouped number that starts with 0 is found" {
-  report = check(Scheme.decimal_bytes(), _ => "0,500 KB", Options { from: 500_000, to: 500_000 })
-  expect faults(report) == [:untidy(:zero_group)]
+  bytes = Scheme.decimal_bytes()
+  expect faults_of(bytes, "0,500 KB", 500_000) == [:untidy(:zero_group)]
+  expect faults_of(bytes, "0,500 KB", 500) == [:untidy(:zero_group), :misleading_precision(500)]
+  expect faults_of(bytes, "1 MB 0,500 KB", 1_500_000) == [:untidy(:zero_group)]
+  expect labelcheck.read_label(bytes, "0,500 KB") == Quantity.from_int(500_000)
+}
+
+test "other leading zeros are fine" {
+  expect faults_of(Scheme.decimal_bytes(), each("007 KB", "0007 KB"), 7000) == []
+  expect faults_of(clock_scheme(), each("05:09", "005:09", "5 minutes 009 seconds"), 309) == []
+  expect faults_of(Scheme.powers(60, ["m", "h"]), "1h 05m", 65) == []
+}
+
+test "a long field is untidy only if it starts with 0" {
+  late = Fault.late_rollover("second")
+  expect faults_of(clock_scheme(), "0:60", 60) == [late]
+  expect faults_of(clock_scheme(), "0:100", 100) == [late]
+  expect faults_of(clock_scheme(), "0:060", 60) == [late, :untidy(:clock_padding)]
+  expect faults_of(clock_scheme(), "1:5", 65) == [:unreadable(:bad_clock)]
+  expect faults_of(clock_scheme(), "0:05.000", 5) == []
+  expect faults_of(clock_scheme(), "-0:05", -5) == []
+}
+
+test "a field is as wide as its largest number, and its marks aren't counted" {
+  (small, large, zeros) = each(
+    (1, 7, "00"),
+    (1, 100, "00"),
+    (1, 101, "000"),
+    (7, 700, "00"),
+    (7, 701, "000"),
+    (1, Int.max_value(), "0".repeat(19)),
+  )
+
+  scheme = Scheme { units: [Unit.symbol("a", small), Unit.symbol("b", large)], clock_ends_in: "a" }
+  expect faults_of(scheme, "1:{zeros}", large) == []
+  expect faults_of(scheme, "1:0{zeros}", large) == [:untidy(:clock_padding)]
+
+  myriads = Scheme { ..Scheme.powers(10_000, ["a", "b"]), clock_ends_in: "a" }
+  expect faults_of(myriads, "1:2,345", 12_345) == []
+  expect faults_of(myriads, "1:0,345", 10_345) == [:untidy(:zero_group)]
+}
+
+test "a label is untidy once for each kind" {
+  expect faults_of(clock_scheme(), each("-0:000", "-0:000:000"), 0)
+    == [:untidy(:clock_padding), :untidy(:minus_zero)]
+}
+
+test "a phrase or an unreadable label is never untidy" {
+  label = each("-0:000", "0,000 seconds")
+  scheme = Scheme { ..clock_scheme(), phrases: [Phrase { label, amount: 0, from: 0, to: 0 }] }
+  expect faults_of(scheme, label, 0) == []
+  expect faults_of(Scheme.decimal_bytes(), "-0,000 ZB", 0) == [:unreadable(:unknown_word("ZB"))]
+}
+
+test "an untidy label keeps its other faults" {
+  report = check(
+    Scheme.decimal_bytes(),
+    bytes => if bytes == 5 { "5 B" } else { "\u{2212}0 B" },
+    Options { from: 5, to: 6 },
+  )
+
+  expect faults(report) == [
+    :untidy(:minus_zero),
+    :misleading_precision(6),
+    :backward_step(Probe { input: 5, label: "5 B" }),
+  ]
+}
+
+test "a report prints each kind" {
+  expect "{check(clock_scheme(), _ => "-0,000:000", Options { to: 0 })}" == """
+    1 label, 1 offending (untidy: 1)
+    "-0,000:000" for 0
+      untidy: clock padding, where a field has too few digits or too many zeros
+      untidy: minus zero, where a label that reads as zero has a sign
+      untidy: zero group, where a grouped number starts with 0
+    """
 }
