@@ -17,8 +17,9 @@ None.
 7. The inputs around each unit boundary are probed, and all of them are if I ask for that.
 8. A check ends, and only my own code can make it panic.
 9. My formatter is only given inputs in the range that I asked for.
-10. A probed label is called untidy exactly when it's of one of the three kinds in README.md.
-11. Being untidy never changes what a label reads as, and never hides another fault.
+10. A probed label is called untidy exactly when it's of one of the three kinds in README.md, and my
+    scheme doesn't allow that kind.
+11. Being untidy, or allowing it, never changes what a label reads as, and never hides another fault.
 
 ## Other rules
 - A stray label between two probes that agree may go unseen, unless every input is probed.

@@ -2,12 +2,14 @@
 
 import ./accuracy { Accuracy }
 import ./quoting { quoted }
+import ./tidiness { Untidy }
 import ./units { Form, Unit }
 
 pub data Scheme {
   units: List<Unit>,  // From the smallest to the largest.
   accuracy: Accuracy = Accuracy {},
   allows_under_one: Bool = false,  // Whether "0.9 MB" is fine, though a smaller unit could say it.
+  allows_untidy: List<Untidy> = [],  // The kinds that are on purpose, as "-0:00" is in a player.
   phrases: List<Phrase> = [],
   decimal_mark: Text = ".",
   group_mark: Text = ",",  // Between thousands. A label may leave it out.

@@ -28,7 +28,9 @@ pub fn untidy_faults(scheme: Scheme, reading: Reading) -> List<Fault> {
 
   claim verdicts.has_untidy_faults(scheme, reading, result)
 
-  Untidy.all.filter(kind => kind.applies_to(scheme, reading)).map(kind => Fault.untidy(kind))
+  Untidy.all
+    .filter(kind => kind.applies_to(scheme, reading) and not scheme.allows_untidy.has(kind))
+    .map(kind => Fault.untidy(kind))
 }
 
 fn Untidy.applies_to(self, scheme: Scheme, reading: Reading) -> Bool {

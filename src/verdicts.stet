@@ -15,6 +15,10 @@ pub fn meaning(scheme: Scheme, label: Str) -> Reading? {
   read_label(scheme, label) catch _ { return none }
 }
 
+pub proof fn allowing_keeps_the_meaning(scheme: Scheme, kinds: List<Untidy>, label: Str) {
+  claim identical(meaning(Scheme { ..scheme, allows_untidy: kinds }, label), meaning(scheme, label))
+}
+
 pub spec fn is_deserved(scheme: Scheme, run: Run, fault: Fault) -> Bool {
   match fault {
     :unreadable(_) => meaning(scheme, run.label) is none
@@ -125,8 +129,9 @@ spec fn names(scheme: Scheme, word: [u8], part: Part) -> Bool {
   if part.word is some(own) { word == own } else { grammar.is_word_for(scheme, word, part.rank) }
 }
 
+// The label is of this kind, and the scheme doesn't allow that.
 pub spec fn is_untidy(scheme: Scheme, reading: Reading, kind: Untidy) -> Bool {
-  reading.shape is :parts(parts) and match kind {
+  not scheme.allows_untidy.has(kind) and reading.shape is :parts(parts) and match kind {
     :clock_padding => any at in 1..parts.size { is_badly_padded(scheme, parts[at]) }
     :minus_zero => reading.has_minus and reading.quantity.digits.value() == 0
     :zero_group => any part in parts { part.is_grouped and part.numeral.whole.starts_with("0") }

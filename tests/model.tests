@@ -32,7 +32,12 @@ fn Window.first_input(self, ladder: Ladder) -> Int {
 data Promise { rounding: Rounding?, decimals: Places, max_error: u8?, max_percent: Percent? }
 data UnitRule { limit: Limit?, promise: Promise? }
 
-data Rules { promise: Promise, units: [UnitRule?; 3], allows_under_one: Bool }
+data Rules {
+  promise: Promise,
+  units: [UnitRule?; 3],
+  allows_under_one: Bool,
+  allows_untidy: List<Untidy>,
+}
 
 fn Promise.accuracy(self) -> Accuracy {
   Accuracy {
@@ -129,6 +134,7 @@ fn Formatter.scheme(self, rules: Rules) -> Scheme {
   var scheme = scheme_for(@ladder, @style, clock_rank)
   scheme.accuracy = rules.promise.accuracy()
   scheme.allows_under_one = rules.allows_under_one
+  scheme.allows_untidy = rules.allows_untidy
   if @few is some(few) { scheme.phrases.push(@phrase(few)) }
   for rank, rule in rules.units {
     scheme.units[rank].limit = rule?.limit
@@ -210,7 +216,7 @@ fn wording_faults(ladder: Ladder, rules: Rules, display: Display) -> List<Fault>
   faults
 }
 
-fn untidy_kinds(ladder: Ladder, style: Style, display: Display) -> List<Untidy> {
+fn untidy_faults(ladder: Ladder, style: Style, rules: Rules, display: Display) -> List<Fault> {
   var kinds = List<Untidy>()
   if display.is_negative and display.thousandths(ladder) == 0 { kinds.push(:minus_zero) }
   for at, field in display.fields {
@@ -224,7 +230,8 @@ fn untidy_kinds(ladder: Ladder, style: Style, display: Display) -> List<Untidy> 
     }
   }
 
-  Untidy.all.filter(kind => kinds.has(kind))
+  kinds.retain(kind => not rules.allows_untidy.has(kind))
+  Untidy.all.filter(kind => kinds.has(kind)).map(kind => Fault.untidy(kind))
 }
 
 fn accuracy_faults(ladder: Ladder, rules: Rules, display: Display, inputs: [Int]) -> List<Fault> {
@@ -252,7 +259,7 @@ fn own_faults(formatter: Formatter, rules: Rules, run: Run) -> List<Fault> {
       if (furthest_under else furthest_over) is some(input) { [:inaccurate(input)] } else { [] }
     }
     :numbers(display) => wording_faults(formatter.ladder, rules, display)
-      + untidy_kinds(formatter.ladder, formatter.style, display).map(kind => Fault.untidy(kind))
+      + untidy_faults(formatter.ladder, formatter.style, rules, display)
       + accuracy_faults(formatter.ladder, rules, display, inputs)
   }
 }

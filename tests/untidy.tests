@@ -1,7 +1,7 @@
 // Labels that read as the right quantity, but aren't written as they should be.
 
 import labelcheck {
-  Accuracy, Fault, Options, Phrase, Probe, Quantity, Report, Run, Scheme, Unit, check,
+  Accuracy, Fault, Options, Phrase, Probe, Quantity, Report, Run, Scheme, Unit, Untidy, check,
 }
 
 fn clock_scheme() -> Scheme {
@@ -67,6 +67,7 @@ test "minus zero is found" {
   report = check(scheme, signed_size, options)
   expect offenders(report) == [Run { first: -499, last: -1, label: "-0 KB" }]
   expect faults(report) == [:untidy(:minus_zero)]
+  expect check(Scheme { ..scheme, allows_untidy: [:minus_zero] }, signed_size, options).is_clean()
 }
 
 test "a grouped number that starts with 0 is found" {
@@ -117,6 +118,23 @@ test "a label is untidy once for each kind" {
     == [:untidy(:clock_padding), :untidy(:minus_zero)]
 }
 
+test "a player may show minus zero, and still has its padding checked" {
+  player = Scheme { ..clock_scheme(), allows_untidy: [:minus_zero] }
+  expect faults_of(player, "-0:000", 0) == [:untidy(:clock_padding)]
+  expect faults_of(player, "-0:00", 0) == []
+}
+
+test "each kind is allowed separately" {
+  allowed = Untidy.all.filter(_ => each(false, true))
+  expect faults_of(Scheme { ..clock_scheme(), allows_untidy: allowed }, "-0,000:000", 0)
+    == Untidy.all.filter(kind => not allowed.has(kind)).map(kind => Fault.untidy(kind))
+}
+
+test "no ready-made scheme allows any kind" {
+  scheme = each(Scheme.decimal_bytes(), Scheme.binary_bytes(), Scheme.counts(), Scheme.durations())
+  expect scheme.allows_untidy == []
+}
+
 test "a phrase or an unreadable label is never untidy" {
   label = each("-0:000", "0,000 seconds")
   scheme = Scheme { ..clock_scheme(), phrases: [Phrase { label, amount: 0, from: 0, to: 0 }] }
@@ -124,18 +142,19 @@ test "a phrase or an unreadable label is never untidy" {
   expect faults_of(Scheme.decimal_bytes(), "-0,000 ZB", 0) == [:unreadable(:unknown_word("ZB"))]
 }
 
-test "an untidy label keeps its other faults" {
-  report = check(
-    Scheme.decimal_bytes(),
-    bytes => if bytes == 5 { "5 B" } else { "\u{2212}0 B" },
-    Options { from: 5, to: 6 },
-  )
+fn drops_to_minus_zero(bytes: Int) -> Text {
+  if bytes == 5 { "5 B" } else { "\u{2212}0 B" }
+}
 
-  expect faults(report) == [
-    :untidy(:minus_zero),
-    :misleading_precision(6),
-    :backward_step(Probe { input: 5, label: "5 B" }),
-  ]
+test "an untidy label keeps its other faults, whether or not it's allowed" {
+  var scheme = Scheme.decimal_bytes()
+  options = Options { from: 5, to: 6 }
+  earlier = Probe { input: 5, label: "5 B" }
+  others: List<Fault> = [:misleading_precision(6), :backward_step(earlier)]
+  expect faults(check(scheme, drops_to_minus_zero, options)) == [Fault.untidy(:minus_zero)] + others
+
+  scheme.allows_untidy = [:minus_zero]
+  expect faults(check(scheme, drops_to_minus_zero, options)) == others
 }
 
 test "a report prints each kind" {
