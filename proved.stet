@@ -101,6 +101,7 @@ proof fn every_change_ends_a_run(options: Options, report: Report) {
       any at in 0..runs.size - 1 { runs[at].last == input and runs[at + 1].first == input + 1 }
     }
   } by {
+    // The runs leave no gap for the input to fall in.
     guarantees.some_run_has(runs, options.from, options.to, input)
   }
 }

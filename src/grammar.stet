@@ -166,9 +166,10 @@ pub proof fn is_zero_or_a_step(scheme: Scheme, parts: [Part], digits: Int, place
   require are_parts(scheme, parts), is_total(scheme, parts, digits, places)
   claim digits == 0 or digits >= scheme.units[parts[parts.size - 1].rank].size
 
-  // The earlier parts have larger units, so each of them is zero or at least a step.
   last = parts[parts.size - 1]
   step = scheme.units[last.rank].size
+
+  // The earlier parts have larger units, so each of them is zero or at least a step.
   sum_is_zero_or_a_step(scheme, parts[..parts.size - 1], step)
 }
 

@@ -13,7 +13,6 @@ pub fn wording_faults(scheme: Scheme, parts: [Part]) -> List<Fault> {
 
   var found = List<Fault>()
   for at, part in parts {
-    invariant every fault in found { verdicts.is_wording_fault(scheme, parts, fault) }
     invariant every done in 0..at { verdicts.has_faults_of_part(scheme, parts, done, found) }
 
     should_carry = at > 0 and reaches(scheme, part, 1, parts[at - 1].rank)
