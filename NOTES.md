@@ -1,7 +1,9 @@
 # Notes
 
 ## Open questions
-None.
+- Should a minus sign count as the negative direction "-…"? A label that can be read with no
+  direction is read that way, so "-5 minutes" has none, and a scheme that lists "-…" calls it a wrong
+  direction. That follows the ticket's words. For "+5" and "-5", list only "+…".
 
 ## Rules that must always hold
 1. A transition that I'm shown is real: its two inputs are adjacent, and my formatter gives them the
@@ -9,7 +11,8 @@ None.
 2. If my formatter never returns to an earlier label, I'm shown every change. A sweep that stops
    short never looks like a pass.
 3. If a larger input's label reads as less than a smaller input's, and both were probed, I'm told,
-   whatever lies between them.
+   whatever lies between them. Here "less than" counts as just under the quantity inside it, and "more
+   than" as just over, before any negating.
 4. A label that can't be read is reported, and never skipped.
 5. No verdict depends on rounding or overflow in the checker: labels and inputs are compared exactly.
 6. "1000 KB", "60 minutes" and "1 hours" are caught, and a formatter that keeps its promises gets no
@@ -20,6 +23,10 @@ None.
 10. A probed label is called untidy exactly when it's of one of the three kinds in README.md, and my
     scheme doesn't allow that kind.
 11. Being untidy, or allowing it, never changes what a label reads as, and never hides another fault.
+12. If a label points the wrong way, or states a bound that's false, for any input that was probed,
+    I'm told. I'm never told so of one that's right, however close or large the numbers.
+13. A scheme with no directions or qualifiers gets the reports that it would get if the package had
+    neither, about as fast.
 
 ## Other rules
 - A stray label between two probes that agree may go unseen, unless every input is probed.
@@ -41,10 +48,18 @@ None.
   and " m". If two words of one unit both fit, the one with no leading space wins, and then the one
   that goes with the earlier separator.
 - A decimal or group mark between digits is part of the number, even if it's also a separator.
-- In a scheme with a clock, any label that has a colon and isn't a phrase is read as a clock.
+- In a scheme with a clock, any label that has a colon and isn't a phrase is read as a clock. A colon
+  in its direction or qualifier doesn't count.
 - Each field of a clock after the first needs at least two digits, so "1:5" is unreadable.
 - A field's width comes from the sizes of the units, whatever their limits are.
 - Any number in a label can be a zero group, even a field that needs its zeros, as in "1:0,345".
 - A summary counts the three kinds of untidy label as one sort of fault, and each label once.
 - A label that comes back has a run for each stretch, and a summary counts it each time.
 - A message shows control characters and direction marks as escapes, such as `\u{d}`.
+- Two directions, two qualifiers, or one of each, can't have the same text before and the same after.
+- Only a bound takes limits on the error. Giving one to "about" breaks the `where` of `Qualifier`.
+- A bound's error is how far the input is from what the label reads as, on either side, so a false
+  bound may be inaccurate too.
+- A phrase can't be read inside a direction or a qualifier even if it looks like a number, as "1 day"
+  does.
+- If a label can't be read in any way, the reason is that of the last try whose texts matched.
