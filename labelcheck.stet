@@ -8,6 +8,7 @@ pub module
 
 import ./src/accuracy
 import ./src/faults
+import ./src/framing
 import ./src/guarantees
 import ./src/judging
 import ./src/quantity
@@ -23,6 +24,8 @@ import ./src/verdicts { meaning }
 // What the tester supplies.
 pub type Scheme = schemes.Scheme
 pub type Phrase = schemes.Phrase
+pub type Direction = framing.Direction
+pub type Side = framing.Side
 pub type Unit = units.Unit
 pub type Form = units.Form
 pub type Numeral = units.Numeral

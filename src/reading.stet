@@ -2,6 +2,7 @@
 // "1000 KB" both read.
 
 import big { Nat }
+import ./framing { Direction, between }
 import ./grammar
 import ./quantity { Quantity, shifted }
 import ./quoting { quoted }
@@ -22,7 +23,12 @@ pub type Parts = List<Part> where it.size > 0
 pub type Shape = parts(Parts) | phrase(Phrase)
 
 // A quantity of zero has no sign, though its label may. A phrase's text is never taken for a sign.
-pub data Reading { quantity: Quantity, shape: Shape, has_minus: Bool = false }
+pub data Reading {
+  quantity: Quantity,
+  shape: Shape,
+  has_minus: Bool = false,
+  direction: Direction? = none,
+}
 
 pub type Unreadable =
   | no_number
@@ -31,6 +37,8 @@ pub type Unreadable =
   | units_out_of_order
   | decimals_before_last_unit
   | bad_clock
+  | phrase_inside
+  | minus_inside
 
 pub Unreadable is Shown {
   fn text(self) -> Text {
@@ -41,6 +49,8 @@ pub Unreadable is Shown {
       :units_out_of_order => "its units don't go from larger to smaller"
       :decimals_before_last_unit => "it has decimals before its last unit"
       :bad_clock => "it has too many fields, or one that isn't a number padded to two digits"
+      :phrase_inside => "it has a phrase inside a direction"
+      :minus_inside => "it has a minus sign inside a direction"
     }
   }
 }
@@ -49,7 +59,28 @@ pub Unreadable is Shown {
 const minus_signs: List<Text> = ["-", "\u{2212}"]
 const no_separator: List<Text> = [""]
 
+// Tries no direction and then each in order. If all fail, the reason is from the last that fit.
 pub fn read_label(scheme: Scheme, label: Str) -> Reading fails Unreadable {
+  var reason = { return read_bare(scheme, label) } catch why { why }
+  for direction in scheme.directions {
+    inside = between(direction.before, direction.after, label) else continue
+    reason = { return read_inside(scheme, inside, direction) } catch why { why }
+  }
+
+  fail reason
+}
+
+// Reads what's left of a label once its direction is taken off.
+fn read_inside(scheme: Scheme, text: Str, direction: Direction) -> Reading fails Unreadable {
+  var reading = read_bare(scheme, text)
+  if reading.shape is :phrase(_) { fail :phrase_inside }
+  if reading.has_minus { fail :minus_inside }
+  if direction.side is :negative { reading.quantity.digits = reading.quantity.digits.neg() }
+  Reading { ..reading, direction }
+}
+
+// Reads a label that has nothing around it.
+fn read_bare(scheme: Scheme, label: Str) -> Reading fails Unreadable {
   claim if succeeds { grammar.adds_up(scheme, result) }
   claim if succeeds { grammar.is_spelled_by(scheme, result, label) }
 

@@ -1,6 +1,7 @@
 // The tester's table, which says how a formatter's labels are meant to be written.
 
 import ./accuracy { Accuracy }
+import ./framing { Direction }
 import ./quoting { quoted }
 import ./tidiness { Untidy }
 import ./units { Form, Unit }
@@ -11,6 +12,7 @@ pub data Scheme {
   allows_under_one: Bool = false,  // Whether "0.9 MB" is fine, though a smaller unit could say it.
   allows_untidy: List<Untidy> = [],  // The kinds that are on purpose, as "-0:00" is in a player.
   phrases: List<Phrase> = [],
+  directions: List<Direction> = [],  // If several fit a label, the first that can be read wins.
   decimal_mark: Text = ".",
   group_mark: Text = ",",  // Between thousands. A label may leave it out.
   separators: List<Text> = ["", " ", ", ", " and ", ", and "],  // Between "1h" and "30m".
@@ -34,6 +36,8 @@ pub type BadScheme =
   | unknown_clock_unit(Text)
   | has_digit(Text)
   | unclear_marks
+  | no_text               // A direction has none before the label or after it.
+  | repeated_texts(Text)  // Those of a direction, with "…" for the label.
 
 pub BadScheme is Shown {
   fn text(self) -> Text {
@@ -47,6 +51,8 @@ pub BadScheme is Shown {
       :unknown_clock_unit(word) => "the clock ends in {quoted(word)}, but no unit has that word"
       :has_digit(text) => "{quoted(text)} has a digit, which would be read as part of a number"
       :unclear_marks => "the decimal mark and the group mark must differ, and can't be empty"
+      :no_text => "a direction has no text"
+      :repeated_texts(texts) => "{quoted(texts)} is listed twice"
     }
   }
 }
@@ -85,6 +91,18 @@ pub fn Scheme.validate(self) fails BadScheme {
     if @phrases[..at].any(other => other.label == phrase.label) {
       fail :repeated_phrase(phrase.label)
     }
+  }
+
+  refuse_unclear_frames(@directions.map(direction => (direction.before, direction.after)))
+}
+
+// A frame is the text before a label and the text after it.
+fn refuse_unclear_frames(frames: [(Text, Text)]) fails BadScheme {
+  for at, (before, after) in frames {
+    if before.is_empty() and after.is_empty() { fail :no_text }
+    refuse_digits(before)
+    refuse_digits(after)
+    if frames[..at].has(frames[at]) { fail :repeated_texts("{before}…{after}") }
   }
 }
 
@@ -177,6 +195,7 @@ pub spec fn Scheme.is_valid(self) -> Bool {
     and @has_clear_marks()
     and @has_clear_words()
     and @has_distinct_spellings()
+    and @has_clear_frames()
     and (if @clock_ends_in is some(word) {
       any unit in @units { unit.is_called(word) }
     })
@@ -205,6 +224,17 @@ spec fn Scheme.has_clear_words(self) -> Bool {
     every form in unit.forms {
       has_no_digit(form.word) and every j in 0..i { not @units[j].is_called(form.word) }
     }
+  }
+}
+
+spec fn Scheme.has_clear_frames(self) -> Bool {
+  opaque
+  frames = @directions.map(direction => (direction.before, direction.after))
+  every i, (before, after) in frames {
+    before.size + after.size > 0
+      and has_no_digit(before)
+      and has_no_digit(after)
+      and every j in 0..i { frames[j] != frames[i] }
   }
 }
 

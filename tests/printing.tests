@@ -14,6 +14,7 @@ test "a message is safe to print, whatever it quotes" (drawn: Text) {
     "{BadScheme.repeated_phrase(text)}",
     "{BadScheme.unknown_clock_unit(text)}",
     "{BadScheme.has_digit(text)}",
+    "{BadScheme.repeated_texts(text)}",
   )
 
   expect not message.chars.any(char => char.is_unsafe_to_print())

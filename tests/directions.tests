@@ -1,0 +1,116 @@
+// Labels that say which side of zero they're on, such as "5 minutes ago" and "in 2 hours".
+
+import labelcheck {
+  Accuracy, BadScheme, Direction, Fault, Options, Phrase, Quantity, Report, Scheme, Unreadable,
+  check, read_label,
+}
+
+pub fn time_scheme() -> Scheme {
+  Scheme {
+    ..Scheme.durations(),
+    accuracy: Accuracy { rounding: :toward_zero },
+    directions: [
+      Direction { after: " ago", side: :negative },
+      Direction { before: "in ", side: :positive },
+    ],
+  }
+}
+
+pub fn faults(report: Report) -> List<Fault> { report.findings.flat_map(finding => finding.faults) }
+
+pub fn faults_of(scheme: Scheme, label: Str, input: Int) -> List<Fault> {
+  faults(check(scheme, _ => label, Options { from: input, to: input }))
+}
+
+fn relative_time(seconds: Int, is_past: Bool) -> Text {
+  span = if seconds.abs() < 60 {
+    seconds.abs().with_noun("second", "seconds")
+  } else {
+    (seconds.abs() / 60).with_noun("minute", "minutes")
+  }
+
+  if is_past { "{span} ago" } else { "in {span}" }
+}
+
+test "a correct formatter of relative times is clean" {
+  options = Options { from: -3599, to: 3599 }
+  report = check(time_scheme(), seconds => relative_time(seconds, seconds < 0), options)
+  expect report.runs.size == 237
+  expect report.is_clean()
+}
+
+test "a label reads as what's inside its direction, negated if that's negative" {
+  expect read_label(time_scheme(), "5 minutes ago") == Quantity.from_int(-300)
+  expect read_label(time_scheme(), "in 1 hour, 5 minutes") == Quantity.from_int(3900)
+  expect "{read_label(time_scheme(), "0 minutes ago")}" == "0"
+}
+
+test "what's inside a direction is judged as any label is" {
+  expect faults_of(time_scheme(), "1 minutes ago", -60) == [:wrong_form("minutes")]
+  expect faults_of(time_scheme(), "in 60 minutes", 3600) == [:late_rollover("minutes")]
+  expect faults_of(time_scheme(), "0,001 day ago", -86_400) == [:untidy(:zero_group)]
+  expect faults_of(time_scheme(), "1 minute ago", -120) == [:misleading_precision(-120)]
+  expect faults_of(time_scheme(), "0 seconds ago", 0) == []
+}
+
+test "a minus sign, a phrase or another direction can't be read inside a direction" {
+  phrase = Phrase { label: each("just now", "0 seconds"), amount: 0, from: 0, to: 0 }
+  scheme = Scheme { ..time_scheme(), phrases: [phrase] }
+  expect faults_of(scheme, each("-5 minutes ago", "in \u{2212}5 minutes"), -300)
+    == [:unreadable(:minus_inside)]
+  expect faults_of(scheme, "in 5 minutes ago", -300) == [:unreadable(:unknown_word("minutes ago"))]
+  expect faults_of(scheme, "{phrase.label} ago", 0) == [:unreadable(:phrase_inside)]
+  expect faults_of(scheme, phrase.label, 0) == []
+}
+
+test "a direction's texts are matched exactly, and can't overlap" {
+  var scheme = time_scheme()
+  scheme.directions.push(Direction { before: "(", after: "(", side: :negative })
+  expect read_label(scheme, "(1 second(") == Quantity.from_int(-1)
+  expect read_label(scheme, each("(", "((", "(1 second", "In 1 second")) fails Unreadable.no_number
+  expect read_label(scheme, "1 second\u{a0}ago") fails Unreadable.unknown_word("second\u{a0}ago")
+}
+
+test "no direction is tried first, and then each in order" {
+  var scheme = Scheme.powers(1000, ["", "K", "Ks"])
+  scheme.directions = [
+    Direction { after: "s!", side: :negative },
+    Direction { after: "!", side: :positive },
+    Direction { after: "K", side: :negative },
+  ]
+
+  expect read_label(scheme, "2K") == Quantity.from_int(2000)
+  expect read_label(scheme, "2Ks!") == Quantity.from_int(-2000)
+  scheme.directions.reverse()
+  expect read_label(scheme, "2Ks!") == Quantity.from_int(2_000_000)
+  expect read_label(scheme, "2s!") == Quantity.from_int(-2)
+}
+
+test "a colon in a direction doesn't make a clock" {
+  directions: List<Direction> = [Direction { before: "left: ", side: :positive }]
+  scheme = Scheme { ..Scheme.durations(), clock_ends_in: "seconds", directions }
+  expect read_label(scheme, each("left: 5 minutes", "left: 5:00")) == Quantity.from_int(300)
+}
+
+fn check_with_direction(direction: Direction) -> Report {
+  var scheme = time_scheme()
+  scheme.directions.push(direction)
+  check(scheme, _ => panic("formatted"))
+}
+
+test "an unclear direction is refused before the formatter runs" {
+  side = each(labelcheck.Side.all)
+  expect check_with_direction(Direction { side }) fails BadScheme.no_text
+  expect check_with_direction(Direction { before: "T0", side }) fails BadScheme.has_digit("T0")
+  expect check_with_direction(Direction { after: "9", side }) fails BadScheme.has_digit("9")
+  expect check_with_direction(Direction { after: " ago", side }) fails BadScheme.repeated_texts(
+    "… ago"
+  )
+}
+
+test "directions may share one of their texts" {
+  var scheme = time_scheme()
+  scheme.directions.push(Direction { before: "in ", after: " ago", side: :negative })
+  scheme.directions.push(Direction { before: " ago", side: :negative })
+  expect read_label(scheme, "in 5 minutes ago") == Quantity.from_int(-300)
+}
