@@ -7,7 +7,9 @@ import ./seeding { Options, is_near_landmark }
 import ./sweeping {
   Run, Transition, are_in_order, call_formatter, covers, spans, was_given, was_probed,
 }
-import ./verdicts { is_deserved, is_inaccurate, is_misleading, meaning, reads_as_less }
+import ./verdicts {
+  has_wrong_direction, is_deserved, is_inaccurate, is_misleading, meaning, reads_as_less,
+}
 
 pub spec fn is_real(change: Transition) -> Bool {
   change.before.input + 1 == change.after.input
@@ -123,12 +125,17 @@ spec fn flags_every_broken_promise(scheme: Scheme, report: Report) -> Bool {
 spec fn flags_broken_promises(scheme: Scheme, report: Report, input: Int, label: Str) -> Bool {
   opaque
   reading = meaning(scheme, label) else return true
-  (if is_misleading(scheme, reading, input) {
+  (if has_wrong_direction(scheme, reading, input) {
     any finding in report.findings {
-      is_about(finding, input, label)
-        and finding.faults.any(fault => fault is :misleading_precision(_))
+      is_about(finding, input, label) and finding.faults.any(fault => fault is :wrong_direction(_))
     }
   })
+    and (if is_misleading(scheme, reading, input) {
+      any finding in report.findings {
+        is_about(finding, input, label)
+          and finding.faults.any(fault => fault is :misleading_precision(_))
+      }
+    })
     and if is_inaccurate(scheme, reading, input) {
       any finding in report.findings {
         is_about(finding, input, label) and finding.faults.any(fault => fault is :inaccurate(_))

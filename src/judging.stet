@@ -1,6 +1,7 @@
 // Turns the runs of a sweep into findings.
 
 import ./faults { Fault }
+import ./framing { Side }
 import ./grammar
 import ./quantity { Quantity, is_less }
 import ./quoting { quoted }
@@ -131,7 +132,7 @@ fn own_faults(scheme: Scheme, reading: Reading, run: Run) -> List<Fault> {
   match reading.shape {
     :parts(parts) => {
       wording = wording_faults(scheme, parts)
-      accuracy = accuracy_faults(scheme, parts, reading.quantity, run)
+      accuracy = accuracy_faults(scheme, parts, reading, run)
       prove every kind: Untidy {
         wording.count(fault => fault == :untidy(kind)) == 0
           and accuracy.count(fault => fault == :untidy(kind)) == 0
@@ -145,11 +146,17 @@ fn own_faults(scheme: Scheme, reading: Reading, run: Run) -> List<Fault> {
   }
 }
 
-fn accuracy_faults(scheme: Scheme, parts: Parts, quantity: Quantity, run: Run) -> List<Fault> {
+// The faults that name an input.
+fn accuracy_faults(scheme: Scheme, parts: Parts, reading: Reading, run: Run) -> List<Fault> {
+  quantity = reading.quantity
   promise = scheme.units[parts[0].rank].accuracy else scheme.accuracy
   unit_size = scheme.units[parts[parts.size - 1].rank].size
   ends = [run.first, run.last]
   var faults = List<Fault>()
+  if ends.first_where(end => not points_to(scheme, reading, end)) is some(input) {
+    faults.push(:wrong_direction(input))
+  }
+
   if ends.first_where(end => not promise.allows_digits(quantity, unit_size, end)) is some(input) {
     faults.push(:misleading_precision(input))
   }
@@ -159,6 +166,14 @@ fn accuracy_faults(scheme: Scheme, parts: Parts, quantity: Quantity, run: Run) -
   }
 
   faults
+}
+
+// Whether the label's direction, or its lack of one, suits the input.
+fn points_to(scheme: Scheme, reading: Reading, input: Int) -> Bool {
+  if input == 0 { return true }
+  side: Side = if input < 0 { :negative } else { :positive }
+  if reading.direction is some(direction) { return direction.side == side }
+  reading.quantity.digits.is_zero() or scheme.directions.all(direction => direction.side != side)
 }
 
 // The claims are written in terms of these definitions.

@@ -3,6 +3,7 @@
 import big { power }
 import ./accuracy { Accuracy, limits_have_no_gap, rounding_has_no_gap }
 import ./faults { Fault }
+import ./framing { Side }
 import ./grammar
 import ./quantity { is_less }
 import ./reading { Part, Parts, Reading, read_label }
@@ -33,6 +34,7 @@ pub spec fn is_deserved(scheme: Scheme, run: Run, fault: Fault) -> Bool {
 pub spec fn is_own_fault(scheme: Scheme, reading: Reading, run: Run, fault: Fault) -> Bool {
   ends = [run.first, run.last]
   match fault {
+    :wrong_direction(input) => ends.has(input) and has_wrong_direction(scheme, reading, input)
     :misleading_precision(input) => ends.has(input) and is_misleading(scheme, reading, input)
     :inaccurate(input) => ends.has(input) and is_inaccurate(scheme, reading, input)
     :late_rollover(_) | :early_rollover(_) | :wrong_form(_) =>
@@ -57,9 +59,13 @@ pub spec fn has_untidy_faults(scheme: Scheme, reading: Reading, faults: [Fault])
 
 spec fn has_accuracy_faults(scheme: Scheme, reading: Reading, run: Run, faults: [Fault]) -> Bool {
   every input in run.first..=run.last {
-    (if is_misleading(scheme, reading, input) {
-      faults.any(fault => fault is :misleading_precision(_))
-    }) and if is_inaccurate(scheme, reading, input) { faults.any(fault => fault is :inaccurate(_)) }
+    (if has_wrong_direction(scheme, reading, input) {
+      faults.any(fault => fault is :wrong_direction(_))
+    })
+      and (if is_misleading(scheme, reading, input) {
+        faults.any(fault => fault is :misleading_precision(_))
+      })
+      and if is_inaccurate(scheme, reading, input) { faults.any(fault => fault is :inaccurate(_)) }
   }
 }
 
@@ -155,6 +161,26 @@ pub spec fn is_wider_than(scheme: Scheme, rank: Int, digits: Int) -> Bool {
       and power(10, digits) * unit.size < next.size)
 }
 
+// The label's direction is of the other side, or it leaves out one that the scheme has for the
+// input.
+pub spec fn has_wrong_direction(scheme: Scheme, reading: Reading, input: Int) -> Bool {
+  input != 0
+    and reading.shape is :parts(_)
+    and if reading.direction is some(direction) {
+      not is_on_side(input, direction.side)
+    } else {
+      reading.quantity.digits.value() != 0
+        and any direction in scheme.directions { is_on_side(input, direction.side) }
+    }
+}
+
+spec fn is_on_side(input: Int, side: Side) -> Bool {
+  match side {
+    :negative => input < 0
+    :positive => input > 0
+  }
+}
+
 // The digits aren't the promised rounding of the input. The label's last unit sets the precision.
 pub spec fn is_misleading(scheme: Scheme, reading: Reading, input: Int) -> Bool {
   reading.shape is :parts(parts)
@@ -182,9 +208,13 @@ pub proof fn ends_stand_for_the_run(scheme: Scheme, reading: Reading, run: Run) 
 
 // Any promise that the label breaks at this input, it also breaks at an end of the run.
 spec fn ends_stand_for(scheme: Scheme, reading: Reading, run: Run, input: Int) -> Bool {
-  (if is_misleading(scheme, reading, input) {
-    is_misleading(scheme, reading, run.first) or is_misleading(scheme, reading, run.last)
+  (if has_wrong_direction(scheme, reading, input) {
+    has_wrong_direction(scheme, reading, run.first)
+      or has_wrong_direction(scheme, reading, run.last)
   })
+    and (if is_misleading(scheme, reading, input) {
+      is_misleading(scheme, reading, run.first) or is_misleading(scheme, reading, run.last)
+    })
     and if is_inaccurate(scheme, reading, input) {
       is_inaccurate(scheme, reading, run.first) or is_inaccurate(scheme, reading, run.last)
     }

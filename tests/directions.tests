@@ -1,8 +1,8 @@
 // Labels that say which side of zero they're on, such as "5 minutes ago" and "in 2 hours".
 
 import labelcheck {
-  Accuracy, BadScheme, Direction, Fault, Options, Phrase, Quantity, Report, Scheme, Unreadable,
-  check, read_label,
+  Accuracy, BadScheme, Direction, Fault, Finding, Options, Phrase, Quantity, Report, Run, Scheme,
+  Unit, Unreadable, check, read_label,
 }
 
 pub fn time_scheme() -> Scheme {
@@ -113,4 +113,73 @@ test "directions may share one of their texts" {
   scheme.directions.push(Direction { before: "in ", after: " ago", side: :negative })
   scheme.directions.push(Direction { before: " ago", side: :negative })
   expect read_label(scheme, "in 5 minutes ago") == Quantity.from_int(-300)
+}
+
+test "swapped directions are found in every label but that of zero" {
+  options = Options { from: -3599, to: 3599 }
+  report = check(time_scheme(), seconds => relative_time(seconds, seconds >= 0), options)
+  wrong = report.findings.filter(found => found.faults.has(:wrong_direction(found.run.first)))
+  expect wrong.size == 236
+  expect wrong.map(found => found.run) == report.runs.filter(run => run.label != "0 seconds ago")
+}
+
+// Takes its direction from the number that it shows, and not from the input.
+fn relative_minutes(seconds: Int) -> Text {
+  minutes = seconds / 60
+  span = minutes.abs().with_noun("minute", "minutes")
+  if minutes < 0 { "{span} ago" } else { "in {span}" }
+}
+
+test "in 0 minutes is found for something past" {
+  scheme = Scheme { ..time_scheme(), units: [Unit.noun("minute", "minutes", 60)] }
+  options = Options { from: -179, to: 179 }
+  report = check(scheme, relative_minutes, options)
+  run = Run { first: -59, last: 59, label: "in 0 minutes" }
+  expect report.findings == [Finding { run, faults: [:wrong_direction(-59)] }]
+  expect "{report}" == """
+    5 labels, 1 offending (wrong direction: 1)
+    "in 0 minutes" for -59 to 59
+      wrong direction: it doesn't give the direction of -59
+    """
+
+  (last, label) = each((-1, "0 minutes ago"), (59, "0 minutes"))
+  expect check(
+    scheme,
+    seconds => if -59 <= seconds <= last { label } else { relative_minutes(seconds) },
+    options,
+  ).is_clean()
+}
+
+test "a label needs a direction only if the scheme has one for its input's side" {
+  expect faults_of(time_scheme(), "5 minutes", 300) == [:wrong_direction(300)]
+  expect faults_of(time_scheme(), "-5 minutes", -300) == [:wrong_direction(-300)]
+  expect faults_of(time_scheme(), "5 minutes", 0) == [:misleading_precision(0)]
+
+  var past_only = time_scheme()
+  past_only.directions.truncate(1)
+  expect faults_of(past_only, "5 minutes", 300) == []
+  expect faults_of(past_only, "-5 minutes", -300) == [:wrong_direction(-300)]
+}
+
+test "a minus sign is no direction, even if the scheme lists it as one" {
+  var scheme = Scheme {
+    ..Scheme.counts(),
+    directions: [Direction { before: "+", side: :positive }],
+  }
+
+  expect faults_of(scheme, "+5", 5) + faults_of(scheme, "-5", -5) == []
+  scheme.directions.push(Direction { before: "-", side: :negative })
+  expect faults_of(scheme, "-5", -5) == [:wrong_direction(-5)]
+}
+
+test "a phrase never has a wrong direction" {
+  phrase = Phrase { label: "in a moment", amount: 5, from: -9, to: 9 }
+  expect faults_of(Scheme { ..time_scheme(), phrases: [phrase] }, phrase.label, each(-9, 9)) == []
+}
+
+test "a direction is judged at both ends of an Int" {
+  scheme = Scheme { ..time_scheme(), accuracy: Accuracy { rounding: none } }
+  everything = Options { from: Int.min_value() }
+  expect faults(check(scheme, _ => "in 1 day", everything)) == [:wrong_direction(Int.min_value())]
+  expect faults(check(scheme, _ => "1 day ago", everything)) == [:wrong_direction(Int.max_value())]
 }
