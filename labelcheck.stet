@@ -26,6 +26,8 @@ pub type Scheme = schemes.Scheme
 pub type Phrase = schemes.Phrase
 pub type Direction = framing.Direction
 pub type Side = framing.Side
+pub type Qualifier = framing.Qualifier
+pub type Relation = framing.Relation
 pub type Unit = units.Unit
 pub type Form = units.Form
 pub type Numeral = units.Numeral

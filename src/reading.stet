@@ -2,7 +2,7 @@
 // "1000 KB" both read.
 
 import big { Nat }
-import ./framing { Direction, between }
+import ./framing { Direction, Qualifier, between }
 import ./grammar
 import ./quantity { Quantity, shifted }
 import ./quoting { quoted }
@@ -28,7 +28,11 @@ pub data Reading {
   shape: Shape,
   has_minus: Bool = false,
   direction: Direction? = none,
+  qualifier: Qualifier? = none,
 }
+
+pub fn Reading.is_negated(self) -> Bool { @direction?.side == :negative }
+pub fn Reading.is_bound(self) -> Bool { @qualifier is some(qualifier) and qualifier.is_bound() }
 
 pub type Unreadable =
   | no_number
@@ -49,8 +53,8 @@ pub Unreadable is Shown {
       :units_out_of_order => "its units don't go from larger to smaller"
       :decimals_before_last_unit => "it has decimals before its last unit"
       :bad_clock => "it has too many fields, or one that isn't a number padded to two digits"
-      :phrase_inside => "it has a phrase inside a direction"
-      :minus_inside => "it has a minus sign inside a direction"
+      :phrase_inside => "it has a phrase inside a direction or a qualifier"
+      :minus_inside => "it has a minus sign inside a direction or a bound"
     }
   }
 }
@@ -61,22 +65,35 @@ const no_separator: List<Text> = [""]
 
 // Tries no direction and then each in order. If all fail, the reason is from the last that fit.
 pub fn read_label(scheme: Scheme, label: Str) -> Reading fails Unreadable {
-  var reason = { return read_bare(scheme, label) } catch why { why }
+  var reason = { return read_qualified(scheme, label, none) } catch why { why }
   for direction in scheme.directions {
     inside = between(direction.before, direction.after, label) else continue
-    reason = { return read_inside(scheme, inside, direction) } catch why { why }
+    reason = { return read_qualified(scheme, inside, direction) } catch why { why }
   }
 
   fail reason
 }
 
-// Reads what's left of a label once its direction is taken off.
-fn read_inside(scheme: Scheme, text: Str, direction: Direction) -> Reading fails Unreadable {
-  var reading = read_bare(scheme, text)
+// Does the same for qualifiers, with what's left of a label once its direction is taken off.
+fn read_qualified(scheme: Scheme, text: Str, direction: Direction?) -> Reading fails Unreadable {
+  var reason = { return read_inside(scheme, text, direction, none) } catch why { why }
+  for qualifier in scheme.qualifiers {
+    inside = between(qualifier.before, qualifier.after, text) else continue
+    reason = { return read_inside(scheme, inside, direction, qualifier) } catch why { why }
+  }
+
+  fail reason
+}
+
+// Reads what's left once both are taken off.
+fn read_inside(scheme: Scheme, text: Str, direction: Direction?, qualifier: Qualifier?) -> Reading
+    fails Unreadable {
+  var reading = Reading { ..read_bare(scheme, text), direction, qualifier }
+  if direction is none and qualifier is none { return reading }
   if reading.shape is :phrase(_) { fail :phrase_inside }
-  if reading.has_minus { fail :minus_inside }
-  if direction.side is :negative { reading.quantity.digits = reading.quantity.digits.neg() }
-  Reading { ..reading, direction }
+  if reading.has_minus and (direction is not none or reading.is_bound()) { fail :minus_inside }
+  if reading.is_negated() { reading.quantity.digits = reading.quantity.digits.neg() }
+  reading
 }
 
 // Reads a label that has nothing around it.

@@ -1,7 +1,7 @@
 // The tester's table, which says how a formatter's labels are meant to be written.
 
 import ./accuracy { Accuracy }
-import ./framing { Direction }
+import ./framing { Direction, Qualifier }
 import ./quoting { quoted }
 import ./tidiness { Untidy }
 import ./units { Form, Unit }
@@ -12,7 +12,10 @@ pub data Scheme {
   allows_under_one: Bool = false,  // Whether "0.9 MB" is fine, though a smaller unit could say it.
   allows_untidy: List<Untidy> = [],  // The kinds that are on purpose, as "-0:00" is in a player.
   phrases: List<Phrase> = [],
-  directions: List<Direction> = [],  // If several fit a label, the first that can be read wins.
+
+  // What may stand around a label. If several fit, the first that can be read wins.
+  directions: List<Direction> = [],
+  qualifiers: List<Qualifier> = [],
   decimal_mark: Text = ".",
   group_mark: Text = ",",  // Between thousands. A label may leave it out.
   separators: List<Text> = ["", " ", ", ", " and ", ", and "],  // Between "1h" and "30m".
@@ -36,8 +39,8 @@ pub type BadScheme =
   | unknown_clock_unit(Text)
   | has_digit(Text)
   | unclear_marks
-  | no_text               // A direction has none before the label or after it.
-  | repeated_texts(Text)  // Those of a direction, with "…" for the label.
+  | no_text               // A direction or a qualifier has none before the label or after it.
+  | repeated_texts(Text)  // Those of a direction or a qualifier, with "…" for the label.
 
 pub BadScheme is Shown {
   fn text(self) -> Text {
@@ -51,7 +54,7 @@ pub BadScheme is Shown {
       :unknown_clock_unit(word) => "the clock ends in {quoted(word)}, but no unit has that word"
       :has_digit(text) => "{quoted(text)} has a digit, which would be read as part of a number"
       :unclear_marks => "the decimal mark and the group mark must differ, and can't be empty"
-      :no_text => "a direction has no text"
+      :no_text => "a direction or a qualifier has no text"
       :repeated_texts(texts) => "{quoted(texts)} is listed twice"
     }
   }
@@ -93,11 +96,15 @@ pub fn Scheme.validate(self) fails BadScheme {
     }
   }
 
-  refuse_unclear_frames(@directions.map(direction => (direction.before, direction.after)))
+  @refuse_unclear_frames()
 }
 
 // A frame is the text before a label and the text after it.
-fn refuse_unclear_frames(frames: [(Text, Text)]) fails BadScheme {
+fn Scheme.refuse_unclear_frames(self) fails BadScheme {
+  claim succeeds == @has_clear_frames()
+
+  frames = @directions.map(direction => (direction.before, direction.after))
+    + @qualifiers.map(qualifier => (qualifier.before, qualifier.after))
   for at, (before, after) in frames {
     if before.is_empty() and after.is_empty() { fail :no_text }
     refuse_digits(before)
@@ -230,6 +237,7 @@ spec fn Scheme.has_clear_words(self) -> Bool {
 spec fn Scheme.has_clear_frames(self) -> Bool {
   opaque
   frames = @directions.map(direction => (direction.before, direction.after))
+    + @qualifiers.map(qualifier => (qualifier.before, qualifier.after))
   every i, (before, after) in frames {
     before.size + after.size > 0
       and has_no_digit(before)
