@@ -8,7 +8,8 @@ import ./sweeping {
   Run, Transition, are_in_order, call_formatter, covers, spans, was_given, was_probed,
 }
 import ./verdicts {
-  has_wrong_direction, is_deserved, is_inaccurate, is_misleading, meaning, reads_as_less,
+  has_false_bound, has_wrong_direction, is_deserved, is_inaccurate, is_misleading, meaning,
+  reads_as_less,
 }
 
 pub spec fn is_real(change: Transition) -> Bool {
@@ -130,6 +131,11 @@ spec fn flags_broken_promises(scheme: Scheme, report: Report, input: Int, label:
       is_about(finding, input, label) and finding.faults.any(fault => fault is :wrong_direction(_))
     }
   })
+    and (if has_false_bound(reading, input) {
+      any finding in report.findings {
+        is_about(finding, input, label) and finding.faults.any(fault => fault is :false_bound(_))
+      }
+    })
     and (if is_misleading(scheme, reading, input) {
       any finding in report.findings {
         is_about(finding, input, label)

@@ -1,5 +1,6 @@
 // Turns the runs of a sweep into findings.
 
+import ./accuracy { Accuracy }
 import ./faults { Fault }
 import ./framing { Side }
 import ./grammar
@@ -149,12 +150,16 @@ fn own_faults(scheme: Scheme, reading: Reading, run: Run) -> List<Fault> {
 // The faults that name an input.
 fn accuracy_faults(scheme: Scheme, parts: Parts, reading: Reading, run: Run) -> List<Fault> {
   quantity = reading.quantity
-  promise = scheme.units[parts[0].rank].accuracy else scheme.accuracy
+  promise = accuracy_of(scheme, parts, reading)
   unit_size = scheme.units[parts[parts.size - 1].rank].size
   ends = [run.first, run.last]
   var faults = List<Fault>()
   if ends.first_where(end => not points_to(scheme, reading, end)) is some(input) {
     faults.push(:wrong_direction(input))
+  }
+
+  if ends.first_where(end => not is_within_bound(reading, end)) is some(input) {
+    faults.push(:false_bound(input))
   }
 
   if ends.first_where(end => not promise.allows_digits(quantity, unit_size, end)) is some(input) {
@@ -168,12 +173,42 @@ fn accuracy_faults(scheme: Scheme, parts: Parts, reading: Reading, run: Run) -> 
   faults
 }
 
+fn accuracy_of(scheme: Scheme, parts: Parts, reading: Reading) -> Accuracy {
+  if reading.qualifier is some(bound) and bound.is_bound() {
+    Accuracy {
+      rounding: none,
+      max_error: bound.max_error,
+      max_relative_error: bound.max_relative_error,
+    }
+  } else {
+    scheme.units[parts[0].rank].accuracy else scheme.accuracy
+  }
+}
+
 // Whether the label's direction, or its lack of one, suits the input.
 fn points_to(scheme: Scheme, reading: Reading, input: Int) -> Bool {
   if input == 0 { return true }
   side: Side = if input < 0 { :negative } else { :positive }
   if reading.direction is some(direction) { return direction.side == side }
   reading.quantity.digits.is_zero() or scheme.directions.all(direction => direction.side != side)
+}
+
+// Whether the label's bound, if it has one, is true of the input.
+fn is_within_bound(reading: Reading, input: Int) -> Bool {
+  qualifier = reading.qualifier else return true
+  truth = Quantity.from_int(input)
+  var is_below = truth.is_less_than(reading.quantity)
+  var is_above = reading.quantity.is_less_than(truth)
+
+  // The quantity is already negated, and the smallest Int can't be, so the order is turned around.
+  if reading.is_negated() { swap(edit is_below, edit is_above) }
+  match qualifier.means {
+    :at_least => not is_below
+    :more_than => is_above
+    :at_most => not is_above
+    :less_than => is_below
+    :about => true
+  }
 }
 
 // The claims are written in terms of these definitions.

@@ -3,7 +3,7 @@
 import big { power }
 import ./accuracy { Accuracy, limits_have_no_gap, rounding_has_no_gap }
 import ./faults { Fault }
-import ./framing { Side }
+import ./framing { Qualifier, Side }
 import ./grammar
 import ./quantity { is_less }
 import ./reading { Part, Parts, Reading, read_label }
@@ -35,6 +35,7 @@ pub spec fn is_own_fault(scheme: Scheme, reading: Reading, run: Run, fault: Faul
   ends = [run.first, run.last]
   match fault {
     :wrong_direction(input) => ends.has(input) and has_wrong_direction(scheme, reading, input)
+    :false_bound(input) => ends.has(input) and has_false_bound(reading, input)
     :misleading_precision(input) => ends.has(input) and is_misleading(scheme, reading, input)
     :inaccurate(input) => ends.has(input) and is_inaccurate(scheme, reading, input)
     :late_rollover(_) | :early_rollover(_) | :wrong_form(_) =>
@@ -62,6 +63,7 @@ spec fn has_accuracy_faults(scheme: Scheme, reading: Reading, run: Run, faults: 
     (if has_wrong_direction(scheme, reading, input) {
       faults.any(fault => fault is :wrong_direction(_))
     })
+      and (if has_false_bound(reading, input) { faults.any(fault => fault is :false_bound(_)) })
       and (if is_misleading(scheme, reading, input) {
         faults.any(fault => fault is :misleading_precision(_))
       })
@@ -181,21 +183,42 @@ spec fn is_on_side(input: Int, side: Side) -> Bool {
   }
 }
 
+// The bound isn't true of the input, which is negated if the direction is negative.
+pub spec fn has_false_bound(reading: Reading, input: Int) -> Bool {
+  qualifier = reading.qualifier else return false
+  sign = if reading.direction?.side == :negative { -1 } else { 1 }
+  inside = sign * reading.quantity.digits.value()
+  truth = sign * input * power(10, reading.quantity.places)
+  reading.shape is :parts(_) and match qualifier.means {
+    :at_least => truth < inside
+    :more_than => truth <= inside
+    :at_most => truth > inside
+    :less_than => truth >= inside
+    :about => false
+  }
+}
+
 // The digits aren't the promised rounding of the input. The label's last unit sets the precision.
 pub spec fn is_misleading(scheme: Scheme, reading: Reading, input: Int) -> Bool {
   reading.shape is :parts(parts)
     and scheme.units.get(parts[parts.size - 1].rank) is some(unit)
-    and not promise_for(scheme, parts).keeps_rounding(reading.quantity, unit.size, input)
+    and not promise_for(scheme, reading, parts).keeps_rounding(reading.quantity, unit.size, input)
 }
 
 pub spec fn is_inaccurate(scheme: Scheme, reading: Reading, input: Int) -> Bool {
   match reading.shape {
-    :parts(parts) => not promise_for(scheme, parts).keeps_limits(reading.quantity, input)
+    :parts(parts) => not promise_for(scheme, reading, parts).keeps_limits(reading.quantity, input)
     :phrase(phrase) => not phrase.from <= input <= phrase.to
   }
 }
 
-spec fn promise_for(scheme: Scheme, parts: Parts) -> Accuracy {
+// A bound promises no rounding, and only its own limits on the error.
+spec fn promise_for(scheme: Scheme, reading: Reading, parts: Parts) -> Accuracy {
+  if reading.qualifier is some(Qualifier { means, max_error, max_relative_error, .. })
+      and means != :about {
+    return Accuracy { rounding: none, max_error, max_relative_error }
+  }
+
   scheme.units.get(parts[0].rank)?.accuracy else scheme.accuracy
 }
 
@@ -212,6 +235,9 @@ spec fn ends_stand_for(scheme: Scheme, reading: Reading, run: Run, input: Int) -
     has_wrong_direction(scheme, reading, run.first)
       or has_wrong_direction(scheme, reading, run.last)
   })
+    and (if has_false_bound(reading, input) {
+      has_false_bound(reading, run.first) or has_false_bound(reading, run.last)
+    })
     and (if is_misleading(scheme, reading, input) {
       is_misleading(scheme, reading, run.first) or is_misleading(scheme, reading, run.last)
     })
@@ -226,7 +252,7 @@ proof fn ends_stand_for_one(scheme: Scheme, reading: Reading, run: Run, input: I
 
   if reading.shape is :parts(parts) {
     shown = reading.quantity
-    promise = promise_for(scheme, parts)
+    promise = promise_for(scheme, reading, parts)
     unit_size = scheme.units[parts[parts.size - 1].rank].size
 
     // No label shows part of a step, which rounding_has_no_gap requires.

@@ -1,7 +1,8 @@
 // Labels that give a bound, such as "10K+" and "<1 KB", or that say "about".
 
 import labelcheck {
-  BadScheme, Phrase, Qualifier, Quantity, Relation, Report, Scheme, Unreadable, check, read_label,
+  Accuracy, BadScheme, Finding, Options, Phrase, Qualifier, Quantity, Relation, Report, Run, Scheme,
+  Share, Unreadable, check, read_label,
 }
 import ./directions { faults_of, time_scheme }
 
@@ -106,4 +107,117 @@ test "an unclear qualifier is refused before the formatter runs" {
 test "no ready-made scheme has a direction or a qualifier" {
   scheme = each(Scheme.decimal_bytes(), Scheme.binary_bytes(), Scheme.counts(), Scheme.durations())
   expect scheme.directions == [] and scheme.qualifiers == []
+}
+
+fn check_badge(means: Relation, last_shown: Int) -> Report {
+  scheme = Scheme { ..counts_with_plus(means), accuracy: Accuracy { max_error: 0 } }
+  check(scheme, count => if count <= last_shown { "{count}" } else { "99+" })
+}
+
+test "99+ may stand for millions, and for 99 only if it means at least" {
+  expect check_badge(:more_than, 99).runs.size == 101
+  expect check_badge(:more_than, 99).is_clean()
+
+  run = Run { first: 99, last: Int.max_value(), label: "99+" }
+  expect check_badge(:more_than, 98).findings == [Finding { run, faults: [:false_bound(99)] }]
+  expect check_badge(:at_least, each(98, 99)).is_clean()
+}
+
+const ten_thousands = Options { from: 10_000, to: 990_000 }
+
+test "a bound is held to its own limit on the error, if it has one" {
+  var scheme = counts_with_plus(:at_least)
+  scheme.qualifiers[0].max_error = each(none, 9999)
+  report = check(scheme, count => "{count / 10_000 * 10}K+", ten_thousands)
+  expect report.runs.size == 99
+  expect report.is_clean()
+
+  scheme.qualifiers[0].max_error = 9999
+  expect faults_of(scheme, "10K+", 20_000) == [:inaccurate(20_000)]
+  expect faults_of(scheme, "10K+", 0) == [:false_bound(0), :inaccurate(0)]
+}
+
+test "a bound may limit its relative error, whatever its unit promises" {
+  var scheme = qualified_time_scheme()
+  scheme.units[2].accuracy = Accuracy { max_error: 0 }
+  scheme.qualifiers[0].max_relative_error = Share { parts: 1, per: 3 }
+  expect faults_of(scheme, "over 2 hours ago", -10_800) == []
+  expect faults_of(scheme, "over 2 hours ago", -10_801) == [:inaccurate(-10_801)]
+}
+
+test "a bound that's rounded to the nearest is false" {
+  report =
+    check(counts_with_plus(:at_least), count => "{(count + 5000) / 10_000 * 10}K+", ten_thousands)
+  expect report.findings.size == 98
+  expect report.findings.all(found => found.faults == [:false_bound(found.run.first)])
+  expect report.summary(1) == """
+    99 labels, 98 offending (false bound: 98)
+    "20K+" for 15000 to 24999
+      false bound: it isn't true of 15000
+    97 not listed
+    """
+}
+
+fn bytes_with_less_than() -> Scheme {
+  Scheme { ..Scheme.decimal_bytes(), qualifiers: [Qualifier { before: "<", means: :less_than }] }
+}
+
+fn small_size(bytes: Int, last_under: Int) -> Text {
+  if bytes == 0 { "0 B" } else if bytes <= last_under { "<1 KB" } else { "1 KB" }
+}
+
+test "less than 1 KB stops at 999" {
+  options = Options { to: 1499 }
+  expect check(bytes_with_less_than(), bytes => small_size(bytes, 999), options).is_clean()
+  expect check(bytes_with_less_than(), bytes => small_size(bytes, 1000), options).findings
+    == [Finding { run: Run { first: 1, last: 1000, label: "<1 KB" }, faults: [:false_bound(1000)] }]
+}
+
+fn binary_bytes_with_signs() -> Scheme {
+  Scheme {
+    ..Scheme.binary_bytes(),
+    qualifiers: [
+      Qualifier { before: ">", means: :more_than },
+      Qualifier { before: ">=", means: :at_least },
+      Qualifier { before: "<=", means: :at_most },
+    ],
+  }
+}
+
+test "a bound may lie between two inputs" {
+  scheme = binary_bytes_with_signs()
+  expect faults_of(scheme, ">=1.1 KiB", 1126) == [:false_bound(1126)]
+  expect faults_of(scheme, ">=1.1 KiB", 1127) == []
+  expect faults_of(scheme, "<=1.1 KiB", 1126) == []
+  expect faults_of(scheme, "<=1.1 KiB", 1127) == [:false_bound(1127)]
+}
+
+test "a bound inside a negative direction is compared with the negated input" {
+  scheme = qualified_time_scheme()
+  expect faults_of(scheme, "over 2 hours ago", -7201) == []
+  expect faults_of(scheme, "over 2 hours ago", -7200) == [:false_bound(-7200)]
+  expect faults_of(scheme, "less than 1 minute ago", -59) == []
+  expect faults_of(scheme, "less than 1 minute ago", -60) == [:false_bound(-60)]
+  expect faults_of(scheme, "less than 1 minute ago", 30) == [:wrong_direction(30)]
+}
+
+test "a bound is exact, however close or large the numbers" {
+  scheme = Scheme { ..binary_bytes_with_signs(), directions: time_scheme().directions }
+  (lowest, highest) = (Int.min_value(), Int.max_value())
+  expect faults_of(scheme, each(">=8 EiB ago", "<=8 EiB ago"), lowest) == []
+  expect faults_of(scheme, ">8 EiB ago", lowest) == [:false_bound(lowest)]
+  expect faults_of(scheme, ">7.{"9".repeat(40)} EiB ago", lowest) == []
+  expect faults_of(scheme, "in >=8 EiB", highest) == [:false_bound(highest)]
+}
+
+test "what's inside a bound is judged for its wording" {
+  expect faults_of(bytes_with_less_than(), "<1000 B", 5) == [:late_rollover("B")]
+  expect faults_of(bytes_with_less_than(), "<0.1 KB", 5) == [:early_rollover("KB")]
+  expect faults_of(qualified_time_scheme(), "over 1 hours ago", -4000) == [:wrong_form("hours")]
+}
+
+test "a summary counts each new fault as its own sort" {
+  report = check(qualified_time_scheme(), _ => "over 1 hour ago", Options { to: 1 })
+  expect report.summary(0)
+    == "1 label, 1 offending (wrong direction: 1, false bound: 1)\n1 not listed"
 }
