@@ -4,13 +4,15 @@ import ./accuracy { Accuracy }
 import ./faults { Fault }
 import ./framing { Side }
 import ./grammar
-import ./quantity { Quantity, is_less }
+import ./quantity { Quantity }
 import ./quoting { quoted }
 import ./reading { Parts, Reading, read_label }
 import ./schemes { Scheme }
 import ./sweeping { Probe, Run, are_in_order }
 import ./tidiness { Untidy, untidy_faults }
-import ./verdicts { has_own_faults, is_deserved, is_own_fault, meaning, reads_as_less }
+import ./verdicts {
+  counts_as_less, has_own_faults, is_deserved, is_own_fault, meaning, reads_as_less,
+}
 import ./wording { wording_faults }
 
 // An offending label, the inputs that produce it, and all that's wrong with it.
@@ -26,7 +28,7 @@ pub Finding is Shown {
 
 // The label that has read as the most so far. Comparing with it, and not with the previous label,
 // flags the whole of a dip, and sees past labels that can't be read.
-data Peak { probe: Probe, quantity: Quantity }
+data Peak { probe: Probe, reading: Reading }
 
 // Returns a finding for each run that has a fault. The runs must be in the order of their inputs.
 pub fn judge(scheme: Scheme, runs: [Run]) -> List<Finding> {
@@ -105,20 +107,42 @@ fn judge_run(scheme: Scheme, run: Run, edit peak: Peak?) -> List<Fault> {
   claim every earlier: Reading {
     if is_under(old peak, earlier)
         and meaning(scheme, run.label) is some(shown)
-        and is_less(shown.quantity, earlier.quantity) {
+        and counts_as_less(shown, earlier) {
       result.any(fault => fault is :backward_step(_))
     }
   }
 
   reading = read_label(scheme, run.label) catch reason { return [:unreadable(reason)] }
   var faults = own_faults(scheme, reading, run)
-  if peak is some(highest) and reading.quantity.is_less_than(highest.quantity) {
+  if peak is some(highest) and is_lower(reading, highest.reading) {
     faults.push(:backward_step(highest.probe))
   } else {
-    peak = Peak { probe: Probe { input: run.last, label: run.label }, quantity: reading.quantity }
+    peak = Peak { probe: Probe { input: run.last, label: run.label }, reading }
   }
 
   faults
+}
+
+// Whether it would be a backward step to show this reading after the other.
+fn is_lower(reading: Reading, other: Reading) -> Bool {
+  claim result == counts_as_less(reading, other)
+
+  if lean(reading) < lean(other) {
+    not other.quantity.is_less_than(reading.quantity)
+  } else {
+    reading.quantity.is_less_than(other.quantity)
+  }
+}
+
+// Whether the label counts as just under its quantity (-1), just over it (1) or neither.
+fn lean(reading: Reading) -> Int {
+  inside = match reading.qualifier?.means {
+    some(:less_than) => -1
+    some(:more_than) => 1
+    else => 0
+  }
+
+  if reading.is_negated() { -inside } else { inside }
 }
 
 // The faults that don't depend on any other run.
@@ -236,12 +260,12 @@ pub spec fn flags_backward(findings: [Finding], run: Run) -> Bool {
 // The reading, if there is one, is no more than the peak.
 spec fn is_under(peak: Peak?, reading: Reading?) -> Bool {
   if reading is some(shown) {
-    peak is some(highest) and not is_less(highest.quantity, shown.quantity)
+    peak is some(highest) and not counts_as_less(highest.reading, shown)
   }
 }
 
 spec fn Peak.is_true(self, scheme: Scheme) -> Bool {
-  meaning(scheme, @probe.label) is some(reading) and identical(reading.quantity, @quantity)
+  meaning(scheme, @probe.label) is some(reading) and identical(reading, @reading)
 }
 
 // The finding has a fault, each one is deserved, and any earlier probe that it names ends a run.

@@ -72,9 +72,23 @@ spec fn has_accuracy_faults(scheme: Scheme, reading: Reading, run: Run, faults: 
 }
 
 pub spec fn reads_as_less(scheme: Scheme, label: Str, other: Str) -> Bool {
-  meaning(scheme, label) is some(a)
-    and meaning(scheme, other) is some(b)
-    and is_less(a.quantity, b.quantity)
+  meaning(scheme, label) is some(a) and meaning(scheme, other) is some(b) and counts_as_less(a, b)
+}
+
+// A nudge is less than any difference between two quantities, so it only settles a tie.
+pub spec fn counts_as_less(a: Reading, b: Reading) -> Bool {
+  is_less(a.quantity, b.quantity) or (not is_less(b.quantity, a.quantity) and nudge(a) < nudge(b))
+}
+
+// "Less than" is just under the quantity inside it, and "more than" just over, before any negating.
+spec fn nudge(reading: Reading) -> Int {
+  means = reading.qualifier?.means
+  sign = sign_of_direction(reading)
+  if means == :less_than { -sign } else if means == :more_than { sign } else { 0 }
+}
+
+spec fn sign_of_direction(reading: Reading) -> Int {
+  if reading.direction?.side == :negative { -1 } else { 1 }
 }
 
 pub spec fn is_wording_fault(scheme: Scheme, parts: [Part], fault: Fault) -> Bool {
@@ -186,7 +200,7 @@ spec fn is_on_side(input: Int, side: Side) -> Bool {
 // The bound isn't true of the input, which is negated if the direction is negative.
 pub spec fn has_false_bound(reading: Reading, input: Int) -> Bool {
   qualifier = reading.qualifier else return false
-  sign = if reading.direction?.side == :negative { -1 } else { 1 }
+  sign = sign_of_direction(reading)
   inside = sign * reading.quantity.digits.value()
   truth = sign * input * power(10, reading.quantity.places)
   reading.shape is :parts(_) and match qualifier.means {

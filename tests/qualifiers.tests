@@ -1,10 +1,10 @@
 // Labels that give a bound, such as "10K+" and "<1 KB", or that say "about".
 
 import labelcheck {
-  Accuracy, BadScheme, Finding, Options, Phrase, Qualifier, Quantity, Relation, Report, Run, Scheme,
-  Share, Unreadable, check, read_label,
+  Accuracy, BadScheme, Fault, Finding, Options, Phrase, Probe, Qualifier, Quantity, Relation,
+  Report, Run, Scheme, Share, Unreadable, check, read_label,
 }
-import ./directions { faults_of, time_scheme }
+import ./directions { faults, faults_of, time_scheme }
 
 fn qualified_time_scheme() -> Scheme {
   Scheme {
@@ -220,4 +220,47 @@ test "a summary counts each new fault as its own sort" {
   report = check(qualified_time_scheme(), _ => "over 1 hour ago", Options { to: 1 })
   expect report.summary(0)
     == "1 label, 1 offending (wrong direction: 1, false bound: 1)\n1 not listed"
+}
+
+// Gives the labels to the inputs that start at `from`.
+fn check_labels(scheme: Scheme, from: Int, labels: [Text]) -> Report {
+  check(scheme, input => labels[input - from], Options { from, to: from + labels.size - 1 })
+}
+
+test "less than 1 KB is a step back from 1 KB" {
+  step = Fault.backward_step(Probe { input: 600, label: "1 KB" })
+  expect check_labels(bytes_with_less_than(), 600, ["1 KB", "<1 KB"]).findings
+    == [Finding { run: Run { first: 601, last: 601, label: "<1 KB" }, faults: [step] }]
+}
+
+test "a negative direction turns a bound's place in the order around" {
+  scheme = qualified_time_scheme()
+  expect check_labels(scheme, -7201, ["over 2 hours ago", "2 hours ago"]).is_clean()
+  expect check_labels(scheme, -60, ["1 minute ago", "less than 1 minute ago"]).is_clean()
+  expect faults(check_labels(scheme, -7202, ["2 hours ago", "over 2 hours ago"]))
+    == [:backward_step(Probe { input: -7202, label: "2 hours ago" })]
+}
+
+test "at least and at most count as their quantity" {
+  expect check_labels(binary_bytes_with_signs(), 1020, ["1 KiB", "<=1 KiB", "1 KiB"]).is_clean()
+  expect check_labels(binary_bytes_with_signs(), 1024, ["1 KiB", ">=1 KiB", "1 KiB"]).is_clean()
+}
+
+test "just over is less than any larger quantity" {
+  barely_more = ">=1.{"0".repeat(40)}1 KiB"
+  expect check_labels(binary_bytes_with_signs(), 1025, [">1 KiB", barely_more]).is_clean()
+  expect faults(check_labels(binary_bytes_with_signs(), 1025, [barely_more, ">1 KiB"]))
+    == [:backward_step(Probe { input: 1025, label: barely_more })]
+}
+
+test "the first qualifier that can be read wins" {
+  var scheme = Scheme.powers(1000, ["", "K"])
+  scheme.qualifiers = [
+    Qualifier { after: "K+", means: :less_than },
+    Qualifier { after: "+", means: :at_least },
+  ]
+
+  expect read_label(scheme, "2K+") == Quantity.from_int(2)
+  scheme.qualifiers.reverse()
+  expect read_label(scheme, "2K+") == Quantity.from_int(2000)
 }
