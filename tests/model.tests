@@ -2,7 +2,8 @@
 // told what each label shows, so it shares neither the reader nor the arithmetic.
 
 import labelcheck {
-  Accuracy, Fault, Finding, Options, Phrase, Probe, Rounding, Run, Scheme, Share, Untidy,
+  Accuracy, Direction, Fault, Finding, Options, Phrase, Probe, Qualifier, Relation, Rounding, Run,
+  Scheme, Share, Side, Untidy,
 }
 import ./labels { Display, Field, Ladder, Places, Style, scheme_for }
 
@@ -37,6 +38,7 @@ data Rules {
   units: [UnitRule?; 3],
   allows_under_one: Bool,
   allows_untidy: List<Untidy>,
+  bound_limits: Promise,  // Its rounding and decimals aren't used.
 }
 
 fn Promise.accuracy(self) -> Accuracy {
@@ -55,6 +57,21 @@ type Layout = one_part | with_smallest_unit | with_every_smaller_unit | clock | 
 // The phrase "a few" is promised for some inputs, and shown for those that are `slip` further on.
 data Few { amount: Offset, from: Offset, more: u8, slip: Slip }
 
+type Pointing = by_input | by_number | swapped | fixed(Side) | by_minus_sign | as_well_as_minus_sign
+type Stride = Int where 1 <= it <= width
+
+// The formatter shows a direction only if the scheme has it, and takes the relations in turn.
+data Framing {
+  has_negative: Bool,
+  has_positive: Bool,
+  pointing: Pointing,
+  relations: [Relation?; 3],
+  stride: Stride,
+}
+
+// What one label has around it.
+data Frame { side: Side? = none, means: Relation? = none }
+
 data Formatter {
   ladder: Ladder,
   window: Window,
@@ -68,9 +85,49 @@ data Formatter {
   wraps_at: Offset?,
   garbles: Offset?,
   few: Few?,
+  framing: Framing?,
 }
 
-type Output = garbage | phrase(Phrase) | numbers(Display)
+type Output = garbage | phrase(Phrase) | numbers(Display, Frame)
+
+table direction_for(side: Side) -> Direction {
+  :negative => Direction { after: " ago", side }
+  :positive => Direction { before: "in ", side }
+}
+
+table qualifier_for(means: Relation) -> Qualifier {
+  :at_least  => Qualifier { after: "+", means }
+  :more_than => Qualifier { before: "over ", means }
+  :at_most   => Qualifier { before: "(", after: " at most)", means }
+  :less_than => Qualifier { before: "<", means }
+  :about     => Qualifier { before: "\u{2248}", means }
+}
+
+fn Framing.sides(self) -> List<Side> {
+  Side.all.filter(side => if side is :negative { @has_negative } else { @has_positive })
+}
+
+fn Framing.side_for(self, is_negative: Bool, is_zero: Bool) -> Side? {
+  is_past = match @pointing {
+    :by_input | :as_well_as_minus_sign => is_negative
+    :by_number => is_negative and not is_zero
+    :swapped => not is_negative
+    :fixed(side) => side is :negative
+    :by_minus_sign => return none
+  }
+
+  side: Side = if is_past { :negative } else { :positive }
+  if @sides().has(side) { side } else { none }
+}
+
+fn Frame.is_bound(self) -> Bool { @means is not none and @means != :about }
+
+fn Frame.around(self, inside: Str) -> Text {
+  var label: Text = inside
+  if @means.map(qualifier_for) is some(texts) { label = texts.before + label + texts.after }
+  if @side.map(direction_for) is some(texts) { label = texts.before + label + texts.after }
+  label
+}
 
 fn Formatter.first_input(self) -> Int { @window.first_input(@ladder) }
 
@@ -113,14 +170,21 @@ fn Formatter.output(self, input: Int) -> Output {
   }
 
   is_clock = @layout is :clock | :short_clock
-  :numbers(Display { is_negative: amount < 0 and not @drops_sign, fields, is_clock })
+  var display = Display { is_negative: amount < 0 and not @drops_sign, fields, is_clock }
+  framing = @framing else return :numbers(display, Frame {})
+  side = framing.side_for(amount < 0, display.thousandths(@ladder) == 0)
+  if side is not none and framing.pointing is not :as_well_as_minus_sign {
+    display.is_negative = false
+  }
+
+  :numbers(display, Frame { side, means: framing.relations[offset / framing.stride % 3] })
 }
 
 fn Formatter.label(self, input: Int) -> Text {
   match @output(input) {
     :garbage => "NaN"
     :phrase(phrase) => phrase.label
-    :numbers(display) => @style.write(display)
+    :numbers(display, frame) => frame.around(@style.write(display))
   }
 }
 
@@ -136,6 +200,15 @@ fn Formatter.scheme(self, rules: Rules) -> Scheme {
   scheme.allows_under_one = rules.allows_under_one
   scheme.allows_untidy = rules.allows_untidy
   if @few is some(few) { scheme.phrases.push(@phrase(few)) }
+  if @framing is some(framing) {
+    Accuracy { max_error, max_relative_error, .. } = rules.bound_limits.accuracy()
+    scheme.directions = framing.sides().map(direction_for)
+    scheme.qualifiers = Relation.all.map(means => {
+      if means is :about { return qualifier_for(means) }
+      Qualifier { ..qualifier_for(means), max_error, max_relative_error }
+    })
+  }
+
   for rank, rule in rules.units {
     scheme.units[rank].limit = rule?.limit
     scheme.units[rank].accuracy = (rule?.promise).map(promise => promise.accuracy())
@@ -148,11 +221,24 @@ fn Formatter.scheme(self, rules: Rules) -> Scheme {
 
 fn distance(a: i128, b: i128) -> i128 { max(a - b, b - a) }
 
-fn Output.thousandths(self, ladder: Ladder) -> i128? {
+fn Frame.signed(self, amount: i128) -> i128 {
+  if @side == :negative { -amount } else { amount }
+}
+
+fn Frame.refuses(self, display: Display) -> Bool {
+  display.is_negative and (@side is not none or @is_bound())
+}
+
+// Where the label stands for backward steps, in quarters of a thousandth.
+fn Output.place(self, ladder: Ladder) -> i128? {
   match self {
     :garbage => none
-    :phrase(phrase) => i128(phrase.amount) * 1000
-    :numbers(display) => display.thousandths(ladder)
+    :phrase(phrase) => i128(phrase.amount) * 4000
+    :numbers(display, frame) if frame.refuses(display) => none
+    :numbers(display, frame) => {
+      just = if frame.means == :less_than { -1 } else if frame.means == :more_than { 1 } else { 0 }
+      frame.signed(display.thousandths(ladder) * 4 + just)
+    }
   }
 }
 
@@ -234,11 +320,56 @@ fn untidy_faults(ladder: Ladder, style: Style, rules: Rules, display: Display) -
   Untidy.all.filter(kind => kinds.has(kind)).map(kind => Fault.untidy(kind))
 }
 
-fn accuracy_faults(ladder: Ladder, rules: Rules, display: Display, inputs: [Int]) -> List<Fault> {
-  promise = rules.units[display.fields[0].rank]?.promise else rules.promise
+fn Frame.points_away(self, listed: [Side], inside: i128, input: Int) -> Bool {
+  if input == 0 { return false }
+  own_side: Side = if input > 0 { :positive } else { :negative }
+  if @side is none { listed.has(own_side) and inside != 0 } else { @side != own_side }
+}
+
+fn Frame.is_true_of(self, inside: i128, input: Int) -> Bool {
+  truth = @signed(i128(input) * 1000)
+  match @means else return true {
+    :at_least => truth >= inside
+    :more_than => truth > inside
+    :at_most => truth <= inside
+    :less_than => truth < inside
+    :about => true
+  }
+}
+
+fn frame_faults(
+  formatter: Formatter,
+  display: Display,
+  frame: Frame,
+  inputs: [Int],
+) -> List<Fault> {
+  listed = (formatter.framing else return []).sides()
+  inside = display.thousandths(formatter.ladder)
+  misdirected = inputs.first_where(input => frame.points_away(listed, inside, input))
+  outside = inputs.first_where(input => not frame.is_true_of(inside, input))
+
+  var faults = List<Fault>()
+  if misdirected is some(input) { faults.push(:wrong_direction(input)) }
+  if outside is some(input) { faults.push(:false_bound(input)) }
+  faults
+}
+
+fn accuracy_faults(
+  ladder: Ladder,
+  rules: Rules,
+  display: Display,
+  frame: Frame,
+  inputs: [Int],
+) -> List<Fault> {
+  promise = if frame.is_bound() {
+    Promise { ..rules.bound_limits, rounding: none }
+  } else {
+    rules.units[display.fields[0].rank]?.promise else rules.promise
+  }
+
   last = display.fields[display.fields.size - 1]
   step = Field { ..last, digits: 1, places: max(last.places, promise.decimals) }.thousandths(ladder)
-  shown = display.thousandths(ladder)
+  shown = frame.signed(display.thousandths(ladder))
   misled = inputs.first_where(input => not promise.rounds_to(shown, step, i128(input) * 1000))
   too_far = inputs.first_where(input => not promise.is_close(shown, i128(input) * 1000))
 
@@ -258,16 +389,17 @@ fn own_faults(formatter: Formatter, rules: Rules, run: Run) -> List<Fault> {
       furthest_over = inputs.filter(input => input > phrase.to).max()
       if (furthest_under else furthest_over) is some(input) { [:inaccurate(input)] } else { [] }
     }
-    :numbers(display) => wording_faults(formatter.ladder, rules, display)
+    :numbers(display, frame) if frame.refuses(display) => [:unreadable(:minus_inside)]
+    :numbers(display, frame) => wording_faults(formatter.ladder, rules, display)
       + untidy_faults(formatter.ladder, formatter.style, rules, display)
-      + accuracy_faults(formatter.ladder, rules, display, inputs)
+      + frame_faults(formatter, display, frame, inputs)
+      + accuracy_faults(formatter.ladder, rules, display, frame, inputs)
   }
 }
 
 fn model_findings(formatter: Formatter, rules: Rules, runs: [Run]) -> List<Finding> {
   first = formatter.first_input()
-  amounts =
-    List.filled_by(width + 1, at => formatter.output(first + at).thousandths(formatter.ladder))
+  amounts = List.filled_by(width + 1, at => formatter.output(first + at).place(formatter.ladder))
 
   var findings = List<Finding>()
   for run in runs {
@@ -295,7 +427,7 @@ fn highest_above_last(amounts: [i128?]) -> Size? {
   highest
 }
 
-test "a check agrees with trying every input" (formatter: Formatter, rules: Rules) {
+fn expect_agreement(formatter: Formatter, rules: Rules) {
   // Bisecting has to find everything by itself, unless some label comes back.
   runs = model_runs(formatter)
   has_repeat = Set.of(runs.map(run => run.label)).size < runs.size
@@ -306,4 +438,16 @@ test "a check agrees with trying every input" (formatter: Formatter, rules: Rule
   expect report.runs == runs
   expect report.transitions().map(change => change.after.input) == runs[1..].map(run => run.first)
   expect report.findings == model_findings(formatter, rules, runs)
+}
+
+test "a check agrees with trying every input" (formatter: Formatter, rules: Rules) {
+  expect_agreement(Formatter { ..formatter, framing: none }, rules)
+}
+
+test "so does a check of labels that have directions and qualifiers" (
+  formatter: Formatter,
+  framing: Framing,
+  rules: Rules,
+) {
+  expect_agreement(Formatter { ..formatter, framing }, rules)
 }
