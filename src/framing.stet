@@ -26,5 +26,11 @@ pub fn Qualifier.is_bound(self) -> Bool { @means is not :about }
 
 // Returns what stands between the two texts, if the label starts with one and ends with the other.
 pub fn between(before: Str, after: Str, label: Str) -> Str? {
+  claim (result is not none)
+    == (before.size + after.size <= label.size
+      and label.starts_with(before)
+      and label.ends_with(after))
+  claim if result is some(inside) { label == before + inside + after }
+
   (try label.strip_prefix(before)).strip_suffix(after)
 }

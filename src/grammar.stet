@@ -1,11 +1,97 @@
 // What a label means, defined without the reader, which is proved against it. None of this runs.
 
 import big { power }
-import ./reading { Part, Reading }
+import ./framing { Direction, Qualifier, between }
+import ./reading { Part, Reading, read_bare }
 import ./schemes { Scheme, gaps }
 import ./units { Numeral }
 
-// The reading accounts for every byte of the label, and has the label's sign.
+// The reading has the first direction that fits the label, where having none comes before any.
+pub spec fn is_first_reading(scheme: Scheme, reading: Reading, label: Str) -> Bool {
+  opaque
+  direction = reading.direction else return has_first_qualifier(scheme, reading, label)
+  not fits_any(scheme, label, none)
+    and scheme.directions.first_where(other => fits_direction(scheme, label, other)) == direction
+    and between(direction.before, direction.after, label) is some(text)
+    and has_first_qualifier(scheme, reading, text)
+}
+
+pub spec fn has_no_reading(scheme: Scheme, label: Str) -> Bool {
+  opaque
+  not fits_any(scheme, label, none)
+    and every direction in scheme.directions { not fits_direction(scheme, label, direction) }
+}
+
+pub spec fn fits_direction(scheme: Scheme, label: Str, direction: Direction) -> Bool {
+  between(direction.before, direction.after, label) is some(text)
+    and fits_any(scheme, text, direction)
+}
+
+// The same goes for its qualifier, and the text inside its direction.
+pub spec fn has_first_qualifier(scheme: Scheme, reading: Reading, text: Str) -> Bool {
+  opaque
+  direction = reading.direction
+  qualifier = reading.qualifier else return reads_as_inside(scheme, reading, text)
+  not fits(scheme, text, direction, none)
+    and scheme.qualifiers.first_where(other => fits_qualifier(scheme, text, direction, other))
+      == qualifier
+    and between(qualifier.before, qualifier.after, text) is some(inside)
+    and reads_as_inside(scheme, reading, inside)
+}
+
+pub spec fn fits_any(scheme: Scheme, text: Str, direction: Direction?) -> Bool {
+  opaque
+  fits(scheme, text, direction, none)
+    or any qualifier in scheme.qualifiers { fits_qualifier(scheme, text, direction, qualifier) }
+}
+
+pub spec fn fits_qualifier(
+  scheme: Scheme,
+  text: Str,
+  direction: Direction?,
+  qualifier: Qualifier,
+) -> Bool {
+  between(qualifier.before, qualifier.after, text) is some(inside)
+    and fits(scheme, inside, direction, qualifier)
+}
+
+// The text reads by itself, and may stand inside this direction and this qualifier.
+pub spec fn fits(
+  scheme: Scheme,
+  inside: Str,
+  direction: Direction?,
+  qualifier: Qualifier?,
+) -> Bool {
+  opaque
+  bare = bare_meaning(scheme, inside) else return false
+  (if bare.shape is :phrase(_) { direction is none and qualifier is none })
+    and if bare.has_minus {
+      direction is none and (qualifier is none or qualifier?.means == :about)
+    }
+}
+
+// The reading is that of the text by itself, negated if the direction is negative.
+pub spec fn reads_as_inside(scheme: Scheme, reading: Reading, inside: Str) -> Bool {
+  opaque
+  bare = bare_meaning(scheme, inside) else return false
+  fits(scheme, inside, reading.direction, reading.qualifier)
+    and is_spelled_by(scheme, bare, inside)
+    and identical(reading.shape, bare.shape)
+    and reading.has_minus == bare.has_minus
+    and reading.quantity.places == bare.quantity.places
+    and reading.quantity.digits.value() == sign_of_direction(reading) * bare.quantity.digits.value()
+}
+
+pub spec fn sign_of_direction(reading: Reading) -> Int {
+  if reading.direction?.side == :negative { -1 } else { 1 }
+}
+
+// What the text reads as with nothing around it, or none if it's unreadable.
+pub fn bare_meaning(scheme: Scheme, text: Str) -> Reading? {
+  read_bare(scheme, text) catch _ { return none }
+}
+
+// The reading accounts for every byte of a label that has nothing around it, and has its sign.
 pub spec fn is_spelled_by(scheme: Scheme, reading: Reading, label: [u8]) -> Bool {
   digits = reading.quantity.digits.value()
   match reading.shape {

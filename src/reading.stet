@@ -65,6 +65,10 @@ const no_separator: List<Text> = [""]
 
 // Tries no direction and then each in order. If all fail, the reason is from the last that fit.
 pub fn read_label(scheme: Scheme, label: Str) -> Reading fails Unreadable {
+  claim if succeeds { grammar.adds_up(scheme, result) }
+  claim if succeeds { grammar.is_first_reading(scheme, result, label) }
+  claim if fails { grammar.has_no_reading(scheme, label) }
+
   var reason = { return read_qualified(scheme, label, none) } catch why { why }
   for direction in scheme.directions {
     inside = between(direction.before, direction.after, label) else continue
@@ -76,6 +80,13 @@ pub fn read_label(scheme: Scheme, label: Str) -> Reading fails Unreadable {
 
 // Does the same for qualifiers, with what's left of a label once its direction is taken off.
 fn read_qualified(scheme: Scheme, text: Str, direction: Direction?) -> Reading fails Unreadable {
+  claim succeeds == grammar.fits_any(scheme, text, direction)
+  claim if succeeds {
+    grammar.adds_up(scheme, result) and result.direction == direction
+  }
+
+  claim if succeeds { grammar.has_first_qualifier(scheme, result, text) }
+
   var reason = { return read_inside(scheme, text, direction, none) } catch why { why }
   for qualifier in scheme.qualifiers {
     inside = between(qualifier.before, qualifier.after, text) else continue
@@ -88,6 +99,15 @@ fn read_qualified(scheme: Scheme, text: Str, direction: Direction?) -> Reading f
 // Reads what's left once both are taken off.
 fn read_inside(scheme: Scheme, text: Str, direction: Direction?, qualifier: Qualifier?) -> Reading
     fails Unreadable {
+  claim succeeds == grammar.fits(scheme, text, direction, qualifier)
+  claim if succeeds {
+    result.direction == direction and result.qualifier == qualifier
+  }
+
+  claim if succeeds {
+    grammar.adds_up(scheme, result) and grammar.reads_as_inside(scheme, result, text)
+  }
+
   var reading = Reading { ..read_bare(scheme, text), direction, qualifier }
   if direction is none and qualifier is none { return reading }
   if reading.shape is :phrase(_) { fail :phrase_inside }
@@ -97,9 +117,10 @@ fn read_inside(scheme: Scheme, text: Str, direction: Direction?, qualifier: Qual
 }
 
 // Reads a label that has nothing around it.
-fn read_bare(scheme: Scheme, label: Str) -> Reading fails Unreadable {
+pub fn read_bare(scheme: Scheme, label: Str) -> Reading fails Unreadable {
   claim if succeeds { grammar.adds_up(scheme, result) }
   claim if succeeds { grammar.is_spelled_by(scheme, result, label) }
+  claim if succeeds { result.direction is none and result.qualifier is none }
 
   if scheme.phrases.first_where(phrase => phrase.label == label) is some(phrase) {
     return Reading { quantity: Quantity.from_int(phrase.amount), shape: :phrase(phrase) }

@@ -83,12 +83,8 @@ pub spec fn counts_as_less(a: Reading, b: Reading) -> Bool {
 // "Less than" is just under the quantity inside it, and "more than" just over, before any negating.
 spec fn nudge(reading: Reading) -> Int {
   means = reading.qualifier?.means
-  sign = sign_of_direction(reading)
+  sign = grammar.sign_of_direction(reading)
   if means == :less_than { -sign } else if means == :more_than { sign } else { 0 }
-}
-
-spec fn sign_of_direction(reading: Reading) -> Int {
-  if reading.direction?.side == :negative { -1 } else { 1 }
 }
 
 pub spec fn is_wording_fault(scheme: Scheme, parts: [Part], fault: Fault) -> Bool {
@@ -200,7 +196,7 @@ spec fn is_on_side(input: Int, side: Side) -> Bool {
 // The bound isn't true of the input, which is negated if the direction is negative.
 pub spec fn has_false_bound(reading: Reading, input: Int) -> Bool {
   qualifier = reading.qualifier else return false
-  sign = sign_of_direction(reading)
+  sign = grammar.sign_of_direction(reading)
   inside = sign * reading.quantity.digits.value()
   truth = sign * input * power(10, reading.quantity.places)
   reading.shape is :parts(_) and match qualifier.means {
