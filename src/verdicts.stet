@@ -20,6 +20,71 @@ pub proof fn allowing_keeps_the_meaning(scheme: Scheme, kinds: List<Untidy>, lab
   claim identical(meaning(Scheme { ..scheme, allows_untidy: kinds }, label), meaning(scheme, label))
 }
 
+// A label that reads without the scheme's directions and qualifiers reads the same with them.
+pub proof fn framing_keeps_the_meaning(scheme: Scheme, label: Str) {
+  spec plain = Scheme { ..scheme, directions: [], qualifiers: [] }
+
+  claim if meaning(plain, label) returns without and meaning(scheme, label) returns framed {
+    if without is some(bare) {
+      framed is some(reading)
+        and reading.direction is none
+        and reading.qualifier is none
+        and reading.quantity == bare.quantity
+        and identical(reading.shape, bare.shape)
+        and reading.has_minus == bare.has_minus
+    }
+  }
+
+  prove if grammar.bare_meaning(plain, label) returns a
+      and grammar.bare_meaning(scheme, label) returns b {
+    identical(a, b)
+  }
+}
+
+// With none of them, no label has a wrong direction or a false bound, and only quantities are
+// ordered.
+pub proof fn no_framing_adds_no_fault(scheme: Scheme, label: Str, other: Str, input: Int) {
+  require scheme.directions.size == 0, scheme.qualifiers.size == 0
+  claim if meaning(scheme, label) is some(a) {
+    not has_wrong_direction(scheme, a, input)
+      and not has_false_bound(a, input)
+      and if meaning(scheme, other) is some(b) {
+        counts_as_less(a, b) == is_less(a.quantity, b.quantity)
+      }
+  }
+}
+
+// These two are about the harm, in terms of the signed quantity that a person would take from the
+// label, and not of the rules.
+
+// A label with a direction never passes if it's across zero from its input, and is never blamed if
+// it's on the same side.
+pub proof fn a_direction_never_misleads(scheme: Scheme, label: Str, input: Int) {
+  claim if meaning(scheme, label) is some(reading) and reading.direction is not none {
+    agreement = reading.quantity.digits.value() * input
+    (if agreement < 0 { has_wrong_direction(scheme, reading, input) })
+      and if agreement > 0 { not has_wrong_direction(scheme, reading, input) }
+  }
+}
+
+// For an input on the label's side of zero, a bound passes just when it's right about which of the
+// two is further from zero.
+pub proof fn a_bound_never_misleads(scheme: Scheme, label: Str, input: Int) {
+  claim if meaning(scheme, label) is some(reading)
+      and reading.quantity.digits.value() * input > 0
+      and reading.qualifier is some(bound)
+      and bound.means != :about {
+    excess =
+      input.abs() * power(10, reading.quantity.places) - reading.quantity.digits.value().abs()
+    (not has_false_bound(reading, input))
+      == if excess == 0 {
+        bound.means is :at_least | :at_most
+      } else {
+        (excess > 0) == (bound.means is :at_least | :more_than)
+      }
+  }
+}
+
 pub spec fn is_deserved(scheme: Scheme, run: Run, fault: Fault) -> Bool {
   match fault {
     :unreadable(_) => meaning(scheme, run.label) is none
