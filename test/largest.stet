@@ -1,6 +1,6 @@
 // Runs the built package at sizes that would be too slow in a test.
 
-import labelcheck { Scheme }
+import labelcheck { Direction, Options, Qualifier, Scheme }
 
 // A formatter that shows every digit uses up the default million transitions.
 fn stops_at_a_million_changes() -> Bool {
@@ -27,10 +27,25 @@ fn reads_a_million_digits() -> Bool {
     and nines.is_less_than(labelcheck.read_label(scheme, "1K"))
 }
 
+// Every label is read at the last of four tries, and is a bound that's false of its input.
+fn judges_a_million_bounds() -> Bool {
+  scheme = Scheme {
+    ..Scheme.powers(10, ["s"]),
+    directions: [Direction { after: " ago", side: :negative }],
+    qualifiers: [Qualifier { before: "over ", means: :more_than }],
+  }
+
+  options = Options { from: -1_000_000, to: -1 }
+  report = labelcheck.check(scheme, seconds => "over {-seconds}s ago", options)
+  report.findings.size == 1_000_000
+    and report.findings.all(found => found.faults == [:false_bound(found.run.first)])
+}
+
 fn main() {
   if not stops_at_a_million_changes() {
     panic("a sweep that ran out of transitions gave the wrong report")
   }
 
   if not reads_a_million_digits() { panic("a label with a million digits was misread") }
+  if not judges_a_million_bounds() { panic("a million false bounds gave the wrong report") }
 }
