@@ -1,5 +1,6 @@
 // Sweeps a function that displays sizes, counts or durations. It locates the inputs where the label
-// changes, and catches bad rollovers, wrong word forms, backward steps and misleading precision.
+// changes, and catches bad rollovers, wrong word forms, backward steps, misleading precision, wrong
+// directions and false bounds.
 //
 //     report = labelcheck.check(Scheme.decimal_bytes(), show_size)
 //     expect report.findings == []

@@ -264,3 +264,19 @@ test "the first qualifier that can be read wins" {
   scheme.qualifiers.reverse()
   expect read_label(scheme, "2K+") == Quantity.from_int(2000)
 }
+
+// The formatter of README.md's example.
+fn show_when(seconds: Int) -> Text {
+  minutes = seconds / 60
+  var span = minutes.abs().with_noun("minute", "minutes")
+  if minutes == 0 { span = "less than 1 minute" }
+  if minutes < 0 { "{span} ago" } else { "in {span}" }
+}
+
+test "a bound that's true may still point the wrong way" {
+  expect "{check(qualified_time_scheme(), show_when, Options { from: -3599, to: 3599 })}" == """
+    119 labels, 1 offending (wrong direction: 1)
+    "in less than 1 minute" for -59 to 59
+      wrong direction: it doesn't give the direction of -59
+    """
+}
