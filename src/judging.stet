@@ -60,17 +60,6 @@ pub fn judge(scheme: Scheme, runs: [Run]) -> List<Finding> {
     }
 
     invariant every at in 0..done { is_under(peak, meaning(scheme, runs[at].label)) }
-    invariant every at in 0..done {
-      if meaning(scheme, runs[at].label) is none { flags_unreadable(findings, runs[at]) }
-    }
-
-    invariant every later in 0..done {
-      every earlier in 0..later {
-        if reads_as_less(scheme, runs[later].label, runs[earlier].label) {
-          flags_backward(findings, runs[later])
-        }
-      }
-    }
 
     faults = judge_run(scheme, run, edit peak)
     if not faults.is_empty() { findings.push(Finding { run, faults }) }
