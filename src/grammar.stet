@@ -1,4 +1,5 @@
-// What a label means, defined without the reader, which is proved against it. None of this runs.
+// What a label means, defined without the reader, which is proved against it. Only the choice of a
+// direction and a qualifier relies on the reader, for what's inside them. None of this runs.
 
 import big { power }
 import ./framing { Direction, Qualifier, between }
