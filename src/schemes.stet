@@ -16,6 +16,7 @@ pub data Scheme {
   // What may stand around a label. If several fit, the first that can be read wins.
   directions: List<Direction> = [],
   qualifiers: List<Qualifier> = [],
+
   decimal_mark: Text = ".",
   group_mark: Text = ",",  // Between thousands. A label may leave it out.
   separators: List<Text> = ["", " ", ", ", " and ", ", and "],  // Between "1h" and "30m".
