@@ -1,9 +1,9 @@
 # Notes
 
 ## Open questions
-- Should a minus sign count as the negative direction "-…"? A label that can be read with no
-  direction is read that way, so "-5 minutes" has none, and a scheme that lists "-…" calls it a wrong
-  direction. That follows the ticket's words. For "+5" and "-5", list only "+…".
+- Should "about -5" point the negative way, in a scheme that lists "-…"? Only a label that starts
+  with its minus sign does, so this one has a wrong direction, and "-about 5" doesn't. That follows
+  the ticket's words, and a direction stands outside a qualifier everywhere else.
 
 ## Rules that must always hold
 1. A transition that I'm shown is real: its two inputs are adjacent, and my formatter gives them the
@@ -27,6 +27,9 @@
     I'm told. I'm never told so of one that's right, however close or large the numbers.
 13. A scheme with no directions or qualifiers gets the reports that it would get if the package had
     neither, about as fast.
+14. If an input that was probed gets a label that isn't its promised rounding, I'm told.
+15. A scheme that promises no significant digits, and doesn't list a minus sign as a direction, gets
+    the reports that it would get if the package had neither, about as fast.
 
 ## Other rules
 - A stray label between two probes that agree may go unseen, unless every input is probed.
@@ -63,3 +66,9 @@
 - A phrase can't be read inside a direction or a qualifier even if it looks like a number, as "1 day"
   does.
 - If a label can't be read in any way, the reason is that of the last try whose texts matched.
+- Asking for significant digits outside 1 to 20 breaks the `where` of `SignificantDigits`.
+- A scheme's own accuracy can get it refused, even if every unit has another.
+- A label that points the negative way by its minus sign does so even if it reads as zero, so "-0K"
+  for 5 has a wrong direction, as "0 minutes ago" has.
+- A label with no minus sign of its own doesn't point the negative way just because its qualifier
+  starts with "-", as in "->5". It reads as positive, and rule 12 forbids blaming one that's right.
