@@ -6,7 +6,7 @@ import ./framing { Side }
 import ./grammar
 import ./quantity { Quantity }
 import ./quoting { quoted }
-import ./reading { Parts, Reading, read_label }
+import ./reading { Parts, Reading, minus_signs, read_label }
 import ./schemes { Scheme }
 import ./sweeping { Probe, Run, are_in_order }
 import ./tidiness { Untidy, untidy_faults }
@@ -167,7 +167,7 @@ fn accuracy_faults(scheme: Scheme, parts: Parts, reading: Reading, run: Run) -> 
   unit_size = scheme.units[parts[parts.size - 1].rank].size
   ends = [run.first, run.last]
   var faults = List<Fault>()
-  if ends.first_where(end => not points_to(scheme, reading, end)) is some(input) {
+  if ends.first_where(end => not points_to(scheme, reading, run.label, end)) is some(input) {
     faults.push(:wrong_direction(input))
   }
 
@@ -199,11 +199,22 @@ fn accuracy_of(scheme: Scheme, parts: Parts, reading: Reading) -> Accuracy {
 }
 
 // Whether the label's direction, or its lack of one, suits the input.
-fn points_to(scheme: Scheme, reading: Reading, input: Int) -> Bool {
+fn points_to(scheme: Scheme, reading: Reading, label: Str, input: Int) -> Bool {
   if input == 0 { return true }
   side: Side = if input < 0 { :negative } else { :positive }
   if reading.direction is some(direction) { return direction.side == side }
+  if reading.has_minus and starts_with_listed_minus(scheme, label) { return side is :negative }
   reading.quantity.digits.is_zero() or scheme.directions.all(direction => direction.side != side)
+}
+
+// "-5" reads with no direction, since that's tried first, even if the scheme lists "-…" as one.
+fn starts_with_listed_minus(scheme: Scheme, label: Str) -> Bool {
+  scheme.directions.any(direction => {
+    direction.side is :negative
+      and direction.after.is_empty()
+      and minus_signs.has(direction.before)
+      and label.starts_with(direction.before)
+  })
 }
 
 // Whether the label's bound, if it has one, is true of the input.

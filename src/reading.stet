@@ -60,7 +60,7 @@ pub Unreadable is Shown {
 }
 
 // Formatters that follow a locale use a true minus sign.
-const minus_signs: List<Text> = ["-", "\u{2212}"]
+pub const minus_signs: List<Text> = ["-", "\u{2212}"]
 const no_separator: List<Text> = [""]
 
 // Tries no direction and then each in order. If all fail, the reason is from the last that fit.

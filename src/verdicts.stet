@@ -46,7 +46,7 @@ pub proof fn framing_keeps_the_meaning(scheme: Scheme, label: Str) {
 pub proof fn no_framing_adds_no_fault(scheme: Scheme, label: Str, other: Str, input: Int) {
   require scheme.directions.size == 0, scheme.qualifiers.size == 0
   claim if meaning(scheme, label) is some(a) {
-    not has_wrong_direction(scheme, a, input)
+    not has_wrong_direction(scheme, a, label, input)
       and not has_false_bound(a, input)
       and if meaning(scheme, other) is some(b) {
         counts_as_less(a, b) == is_less(a.quantity, b.quantity)
@@ -62,8 +62,8 @@ pub proof fn no_framing_adds_no_fault(scheme: Scheme, label: Str, other: Str, in
 pub proof fn a_direction_never_misleads(scheme: Scheme, label: Str, input: Int) {
   claim if meaning(scheme, label) is some(reading) and reading.direction is not none {
     agreement = reading.quantity.digits.value() * input
-    (if agreement < 0 { has_wrong_direction(scheme, reading, input) })
-      and if agreement > 0 { not has_wrong_direction(scheme, reading, input) }
+    (if agreement < 0 { has_wrong_direction(scheme, reading, label, input) })
+      and if agreement > 0 { not has_wrong_direction(scheme, reading, label, input) }
   }
 }
 
@@ -99,7 +99,8 @@ pub spec fn is_deserved(scheme: Scheme, run: Run, fault: Fault) -> Bool {
 pub spec fn is_own_fault(scheme: Scheme, reading: Reading, run: Run, fault: Fault) -> Bool {
   ends = [run.first, run.last]
   match fault {
-    :wrong_direction(input) => ends.has(input) and has_wrong_direction(scheme, reading, input)
+    :wrong_direction(input) =>
+      ends.has(input) and has_wrong_direction(scheme, reading, run.label, input)
     :false_bound(input) => ends.has(input) and has_false_bound(reading, input)
     :misleading_precision(input) => ends.has(input) and is_misleading(scheme, reading, input)
     :inaccurate(input) => ends.has(input) and is_inaccurate(scheme, reading, input)
@@ -125,7 +126,7 @@ pub spec fn has_untidy_faults(scheme: Scheme, reading: Reading, faults: [Fault])
 
 spec fn has_accuracy_faults(scheme: Scheme, reading: Reading, run: Run, faults: [Fault]) -> Bool {
   every input in run.first..=run.last {
-    (if has_wrong_direction(scheme, reading, input) {
+    (if has_wrong_direction(scheme, reading, run.label, input) {
       faults.any(fault => fault is :wrong_direction(_))
     })
       and (if has_false_bound(reading, input) { faults.any(fault => fault is :false_bound(_)) })
@@ -238,17 +239,32 @@ pub spec fn is_wider_than(scheme: Scheme, rank: Int, digits: Int) -> Bool {
       and power(10, digits) * unit.size < next.size)
 }
 
-// The label's direction is of the other side, or it leaves out one that the scheme has for the
+// The label points to the other side, or it leaves out a direction that the scheme has for the
 // input.
-pub spec fn has_wrong_direction(scheme: Scheme, reading: Reading, input: Int) -> Bool {
+pub spec fn has_wrong_direction(scheme: Scheme, reading: Reading, label: Str, input: Int) -> Bool {
   input != 0
     and reading.shape is :parts(_)
     and if reading.direction is some(direction) {
       not is_on_side(input, direction.side)
+    } else if points_by_its_minus(scheme, reading, label) {
+      not is_on_side(input, :negative)
     } else {
       reading.quantity.digits.value() != 0
         and any direction in scheme.directions { is_on_side(input, direction.side) }
     }
+}
+
+// The label starts with a minus sign, and the scheme lists just that sign as a negative direction.
+spec fn points_by_its_minus(scheme: Scheme, reading: Reading, label: Str) -> Bool {
+  reading.has_minus
+    and ((label.starts_with("-") and lists_as_negative(scheme, "-"))
+      or (label.starts_with("\u{2212}") and lists_as_negative(scheme, "\u{2212}")))
+}
+
+spec fn lists_as_negative(scheme: Scheme, sign: [u8]) -> Bool {
+  any direction in scheme.directions {
+    direction.before == sign and direction.after == "" and direction.side == :negative
+  }
 }
 
 spec fn is_on_side(input: Int, side: Side) -> Bool {
@@ -306,9 +322,9 @@ pub proof fn ends_stand_for_the_run(scheme: Scheme, reading: Reading, run: Run) 
 
 // Any promise that the label breaks at this input, it also breaks at an end of the run.
 spec fn ends_stand_for(scheme: Scheme, reading: Reading, run: Run, input: Int) -> Bool {
-  (if has_wrong_direction(scheme, reading, input) {
-    has_wrong_direction(scheme, reading, run.first)
-      or has_wrong_direction(scheme, reading, run.last)
+  (if has_wrong_direction(scheme, reading, run.label, input) {
+    has_wrong_direction(scheme, reading, run.label, run.first)
+      or has_wrong_direction(scheme, reading, run.label, run.last)
   })
     and (if has_false_bound(reading, input) {
       has_false_bound(reading, run.first) or has_false_bound(reading, run.last)

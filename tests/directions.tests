@@ -1,8 +1,8 @@
 // Labels that say which side of zero they're on, such as "5 minutes ago" and "in 2 hours".
 
 import labelcheck {
-  Accuracy, BadScheme, Direction, Fault, Finding, Options, Phrase, Quantity, Report, Run, Scheme,
-  Unit, Unreadable, check, read_label,
+  Accuracy, BadScheme, Direction, Fault, Finding, Options, Phrase, Qualifier, Quantity, Report, Run,
+  Scheme, Unit, Unreadable, check, read_label,
 }
 
 pub fn time_scheme() -> Scheme {
@@ -161,15 +161,56 @@ test "a label needs a direction only if the scheme has one for its input's side"
   expect faults_of(past_only, "-5 minutes", -300) == [:wrong_direction(-300)]
 }
 
-test "a minus sign is no direction, even if the scheme lists it as one" {
-  var scheme = Scheme {
-    ..Scheme.counts(),
-    directions: [Direction { before: "+", side: :positive }],
-  }
+const plus = Direction { before: "+", side: :positive }
+const minus = Direction { before: "-", side: :negative }
 
-  expect faults_of(scheme, "+5", 5) + faults_of(scheme, "-5", -5) == []
-  scheme.directions.push(Direction { before: "-", side: :negative })
-  expect faults_of(scheme, "-5", -5) == [:wrong_direction(-5)]
+fn counts_with(take directions: List<Direction>) -> Scheme {
+  Scheme { ..Scheme.counts(), directions }
+}
+
+test "a formatter that always shows a sign is clean, whether or not the minus is listed" {
+  scheme = if each(true, false) { counts_with([plus, minus]) } else { counts_with([plus]) }
+  options = Options { from: -999, to: 999 }
+  report = check(scheme, count => if count < 0 { "{count}" } else { "+{count}" }, options)
+  expect report.runs.size == 1999
+  expect report.is_clean()
+}
+
+test "a minus sign that's listed points the negative way, and changes nothing else" {
+  scheme = counts_with([plus, minus])
+  expect faults_of(scheme, "-5", 5) == [:wrong_direction(5), :misleading_precision(5)]
+  expect faults_of(scheme, "-0", 0) == [:untidy(:minus_zero)]
+  expect faults_of(scheme, "-0K", 5).has(:wrong_direction(5))
+  expect faults_of(counts_with([minus]), "-5", 5) == [:wrong_direction(5), :misleading_precision(5)]
+}
+
+test "only the sign that's listed counts, by itself and as a negative direction" {
+  true_minus = Direction { ..minus, before: "\u{2212}" }
+  expect faults_of(counts_with([plus, minus]), "\u{2212}5", -5) == [:wrong_direction(-5)]
+  expect faults_of(counts_with([minus, true_minus]), each("-5", "\u{2212}5"), -5) == []
+
+  other = each(
+    true_minus,
+    Direction { ..minus, after: "!" },
+    Direction { ..minus, before: "- " },
+    Direction { ..minus, side: :positive },
+  )
+
+  ago = Direction { after: " ago", side: :negative }
+  expect faults_of(counts_with([ago, other]), "-5", -5) == [:wrong_direction(-5)]
+}
+
+test "the label has to start with the sign, and have one of its own" {
+  var scheme = counts_with([minus])
+  scheme.qualifiers = [
+    Qualifier { before: "about ", means: :about },
+    Qualifier { after: " or so", means: :about },
+    Qualifier { before: "->", means: :about },
+  ]
+
+  expect faults_of(scheme, each("-about 5", "-5 or so"), -5) == []
+  expect faults_of(scheme, "about -5", -5) == [:wrong_direction(-5)]
+  expect faults_of(scheme, "->5", 5) == []
 }
 
 test "a phrase never has a wrong direction" {
