@@ -17,6 +17,7 @@ import ./src/reading
 import ./src/reports
 import ./src/schemes
 import ./src/seeding
+import ./src/significance
 import ./src/sweeping
 import ./src/tidiness
 import ./src/units
@@ -35,6 +36,7 @@ pub type Numeral = units.Numeral
 pub type Positive = units.Positive
 pub type Accuracy = accuracy.Accuracy
 pub type Rounding = accuracy.Rounding
+pub type SignificantDigits = significance.SignificantDigits
 pub type Share = accuracy.Share
 pub type Distance = accuracy.Distance
 pub type Options = seeding.Options

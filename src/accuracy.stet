@@ -3,8 +3,9 @@
 
 import big { Integer, power }
 import ./quantity { Quantity, shifted }
+import ./significance { SignificantDigits, is_significant_rounding, rounds_to_significant }
 
-// How an input is rounded to the last digit that its label shows.
+// How an input is rounded to the last digit that its label shows, or to its significant digits.
 pub type Rounding =
   | nearest  // A tie may go either way.
   | toward_zero
@@ -24,6 +25,9 @@ pub data Accuracy {
   decimals: u8 = 0,
   max_error: Distance? = none,
   max_relative_error: Share? = none,  // As a share of the input.
+
+  // With 2, "120K" is right for 123,456 and "123K" is wrong. It's for labels of one number.
+  significant_digits: SignificantDigits? = none,
 }
 
 // Whether the digits shown are a true rounding of the input. The unit is the label's last.
@@ -31,14 +35,28 @@ pub fn Accuracy.allows_digits(self, shown: Quantity, unit_size: Int, input: Int)
   claim result == @keeps_rounding(shown, unit_size, input)
 
   rounding = @rounding else return true
+  if @significant_digits is some(count) {
+    if not rounds_to_significant(rounding, count, shown, unit_size, input) { return false }
 
-  // Both of these are scaled so that the last digit, shown or trimmed, stands for one whole unit.
-  error = shifted(scaled_error(shown, input), max(Int(@decimals) - shown.places, 0))
-  step = Integer.from_int(unit_size)
+    // The zero of "120K" only holds a place, but the input has to bear out that of "1.20M".
+    if shown.places == 0 { return true }
+  }
 
+  // These are scaled so that the last digit, shown or trimmed, stands for one whole unit.
+  trimmed = max(Int(@decimals) - shown.places, 0)
+  label = shifted(shown.digits, trimmed)
+  truth = shifted(scaled_input(shown, input), trimmed)
+  rounding.allows(label, truth, Integer.from_int(unit_size))
+}
+
+// Whether the truth may round to the label, if the labels beside it are a step away.
+internal fn Rounding.allows(self, label: Integer, truth: Integer, step: Integer) -> Bool {
+  claim result == @keeps(label.value(), truth.value(), step.value())
+
+  error = label.sub(truth).abs()
   is_within_step = error.compare(step) < 0
-  growth = shown.digits.abs().compare(scaled_input(shown, input).abs())
-  match rounding {
+  growth = label.abs().compare(truth.abs())
+  match self {
     :nearest => error.mul_int(2).compare(step) <= 0
     :toward_zero => is_within_step and growth <= 0
     :away_from_zero => is_within_step and growth >= 0
@@ -72,14 +90,22 @@ fn scaled_error(shown: Quantity, input: Int) -> Integer {
 
 pub spec fn Accuracy.keeps_rounding(self, shown: Quantity, unit_size: Int, input: Int) -> Bool {
   rounding = @rounding else return true
-  label = shown.digits.value()
-  truth = input * power(10, shown.places)
-  excess = (label - truth) * power(10, Int(@decimals) - shown.places)
-  match rounding {
-    :nearest => -unit_size <= 2 * excess <= unit_size
-    :toward_zero => -unit_size < excess < unit_size and label.abs() <= truth.abs()
-    :away_from_zero => -unit_size < excess < unit_size and label.abs() >= truth.abs()
-    :either_way => -unit_size < excess < unit_size
+  scale = power(10, Int(@decimals) - shown.places)
+  label = shown.digits.value() * scale
+  truth = input * power(10, shown.places) * scale
+  keeps_last_digit = rounding.keeps(label, truth, unit_size)
+  count = @significant_digits else return keeps_last_digit
+  is_significant_rounding(rounding, count, shown, unit_size, input)
+    and if shown.places > 0 { keeps_last_digit }
+}
+
+internal spec fn Rounding.keeps(self, label: Int, truth: Int, step: Int) -> Bool {
+  excess = label - truth
+  match self {
+    :nearest => -step <= 2 * excess <= step
+    :toward_zero => -step < excess < step and label.abs() <= truth.abs()
+    :away_from_zero => -step < excess < step and label.abs() >= truth.abs()
+    :either_way => -step < excess < step
   }
 }
 

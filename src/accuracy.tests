@@ -33,6 +33,20 @@ test "more digits promise more, and so do trimmed ones" {
   expect accepted(Accuracy { decimals: each(0, 1, 2) }, "2.00K") == (1995, 2005)
 }
 
+test "significant digits have a finer step just under a power of ten" {
+  two = Accuracy { significant_digits: 2 }
+  expect accepted(two, each("1K", "1.0K")) == (995, 1050)
+  expect accepted(Accuracy { ..two, rounding: :toward_zero }, "1K") == (1000, 1099)
+  expect accepted(Accuracy { ..two, rounding: :away_from_zero }, "1K") == (991, 1000)
+  expect accepted(Accuracy { ..two, rounding: :either_way }, "-1K") == (-1099, -991)
+  expect accepted(two, "0.012K") == (12, 12)
+}
+
+test "only 0 rounds to zero under significant digits" {
+  promise = Accuracy { rounding: each(Rounding.all), significant_digits: each(1, 20) }
+  expect accepted(promise, each("0K", "0.0K", "-0K")) == (0, 0)
+}
+
 test "a limit on the error includes its edge, and adds to the other promises" {
   quarter = Share { parts: 25, per: 100 }
   expect accepted(Accuracy { max_error: 0 }, "2K") == (2000, 2000)

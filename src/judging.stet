@@ -194,7 +194,8 @@ fn accuracy_of(scheme: Scheme, parts: Parts, reading: Reading) -> Accuracy {
       max_relative_error: bound.max_relative_error,
     }
   } else {
-    scheme.units[parts[0].rank].accuracy else scheme.accuracy
+    promise = scheme.units[parts[0].rank].accuracy else scheme.accuracy
+    if parts.size == 1 { promise } else { Accuracy { ..promise, significant_digits: none } }
   }
 }
 

@@ -303,14 +303,16 @@ pub spec fn is_inaccurate(scheme: Scheme, reading: Reading, input: Int) -> Bool 
   }
 }
 
-// A bound promises no rounding, and only its own limits on the error.
+// A bound promises no rounding, and only its own limits on the error. Only a label of one number is
+// promised significant digits, and a clock has at least two.
 spec fn promise_for(scheme: Scheme, reading: Reading, parts: Parts) -> Accuracy {
   if reading.qualifier is some(Qualifier { means, max_error, max_relative_error, .. })
       and means != :about {
     return Accuracy { rounding: none, max_error, max_relative_error }
   }
 
-  scheme.units.get(parts[0].rank)?.accuracy else scheme.accuracy
+  promise = scheme.units.get(parts[0].rank)?.accuracy else scheme.accuracy
+  if parts is [_] { promise } else { Accuracy { ..promise, significant_digits: none } }
 }
 
 pub proof fn ends_stand_for_the_run(scheme: Scheme, reading: Reading, run: Run) {
