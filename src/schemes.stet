@@ -42,6 +42,8 @@ pub type BadScheme =
   | unclear_marks
   | no_text               // A direction or a qualifier has none before the label or after it.
   | repeated_texts(Text)  // Those of a direction or a qualifier, with "…" for the label.
+  | significant_without_rounding
+  | significant_with_decimals
 
 pub BadScheme is Shown {
   fn text(self) -> Text {
@@ -57,6 +59,8 @@ pub BadScheme is Shown {
       :unclear_marks => "the decimal mark and the group mark must differ, and can't be empty"
       :no_text => "a direction or a qualifier has no text"
       :repeated_texts(texts) => "{quoted(texts)} is listed twice"
+      :significant_without_rounding => "significant digits are promised with no rounding"
+      :significant_with_decimals => "significant digits are promised with trimmed decimals"
     }
   }
 }
@@ -68,7 +72,8 @@ pub const gaps: List<Text> = [" ", "\u{a0}", "\u{202f}", ""]
 // Returns the position of the unit that has this word.
 pub fn Scheme.rank_of(self, word: Str) -> Size? { @units.find_where(unit => unit.has_word(word)) }
 
-// Fails if the scheme leaves it unclear what a label means, or which unit comes next.
+// Fails if the scheme leaves it unclear what a label means, which unit comes next, or how an input
+// is rounded.
 pub fn Scheme.validate(self) fails BadScheme {
   claim succeeds == @is_valid()
 
@@ -98,6 +103,22 @@ pub fn Scheme.validate(self) fails BadScheme {
   }
 
   @refuse_unclear_frames()
+  @refuse_unclear_promises()
+}
+
+fn Scheme.refuse_unclear_promises(self) fails BadScheme {
+  claim succeeds == @has_clear_promises()
+
+  refuse_unclear_promise(@accuracy)
+  for unit in @units {
+    if unit.accuracy is some(promise) { refuse_unclear_promise(promise) }
+  }
+}
+
+fn refuse_unclear_promise(promise: Accuracy) fails BadScheme {
+  if promise.significant_digits is none { return }
+  if promise.rounding is none { fail :significant_without_rounding }
+  if promise.decimals > 0 { fail :significant_with_decimals }
 }
 
 // A frame is the text before a label and the text after it.
@@ -204,6 +225,7 @@ pub spec fn Scheme.is_valid(self) -> Bool {
     and @has_clear_words()
     and @has_distinct_spellings()
     and @has_clear_frames()
+    and @has_clear_promises()
     and (if @clock_ends_in is some(word) {
       any unit in @units { unit.is_called(word) }
     })
@@ -244,6 +266,19 @@ spec fn Scheme.has_clear_frames(self) -> Bool {
       and has_no_digit(before)
       and has_no_digit(after)
       and every j in 0..i { frames[j] != frames[i] }
+  }
+}
+
+spec fn Scheme.has_clear_promises(self) -> Bool {
+  opaque
+  is_clear_promise(@accuracy) and every unit in @units {
+    if unit.accuracy is some(promise) { is_clear_promise(promise) }
+  }
+}
+
+spec fn is_clear_promise(promise: Accuracy) -> Bool {
+  if promise.significant_digits is not none {
+    promise.rounding is not none and promise.decimals == 0
   }
 }
 

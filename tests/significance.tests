@@ -1,7 +1,7 @@
 // Labels that are promised some significant digits, such as "1.2K", "12K" and "120K".
 
 import labelcheck {
-  Accuracy, Direction, Finding, Options, Phrase, Qualifier, Rounding, Scheme, Share,
+  Accuracy, BadScheme, Direction, Finding, Options, Phrase, Qualifier, Rounding, Scheme, Share,
   SignificantDigits, Unit, check,
 }
 import ./directions { faults_of }
@@ -121,6 +121,23 @@ test "a unit's own accuracy takes the place of the scheme's" {
   scheme.units[1].accuracy = Accuracy { significant_digits: 2 }
   expect is_right(scheme, "120 KB", 123_000)
   expect only_misleads(scheme, "120 MB", 123_000_000)
+}
+
+test "significant digits need a rounding and no trimmed decimals, before the formatter runs" {
+  (promise, reason) = each(
+    (Accuracy { significant_digits: 2, rounding: none }, BadScheme.significant_without_rounding),
+    (Accuracy { significant_digits: 2, decimals: 1 }, BadScheme.significant_with_decimals),
+  )
+
+  var scheme = Scheme.counts()
+  if each(true, false) { scheme.accuracy = promise } else { scheme.units[4].accuracy = promise }
+  expect check(scheme, _ => panic("formatted")) fails BadScheme(why) and why == reason
+}
+
+test "one accuracy's significant digits don't limit what another may promise" {
+  var scheme = promising(Scheme.counts(), 2)
+  scheme.units[1].accuracy = Accuracy { rounding: none, decimals: 1 }
+  expect is_right(scheme, "123K", 5)
 }
 
 test "twenty digits are exact at both extremes of an Int" {
