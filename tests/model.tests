@@ -1,10 +1,12 @@
 // Compares the package with a model that tries every input of a generated formatter. The model is
 // told what each label shows, so it shares neither the reader nor the arithmetic.
 
+import big { Integer }
 import labelcheck {
   Accuracy, Direction, Fault, Finding, Options, Phrase, Probe, Qualifier, Relation, Rounding, Run,
   Scheme, Share, Side, Untidy,
 }
+import ./division { Number, roundings }
 import ./labels { Display, Field, Ladder, Places, Style, scheme_for }
 
 // A sweep covers this many inputs after its first, and can lie anywhere in an Int.
@@ -15,6 +17,7 @@ type Slip = Int where -3 <= it <= 3
 type Offset = Int where 0 <= it <= width  // From the sweep's first input.
 type Percent = Int where 0 <= it <= 100
 type Limit = Int where 1 <= it <= 100
+type Count = Int where 1 <= it <= 4  // Of significant digits.
 
 type Window = from_zero | around_halves(i8, Rank) | around(Int)
 
@@ -30,7 +33,14 @@ fn Window.first_input(self, ladder: Ladder) -> Int {
 
 // What the tester promises. The numbers are small, so that labels fall on both sides of them.
 
-data Promise { rounding: Rounding?, decimals: Places, max_error: u8?, max_percent: Percent? }
+data Promise {
+  rounding: Rounding?,
+  decimals: Places,
+  max_error: u8?,
+  max_percent: Percent?,
+  significant: Count?,
+}
+
 data UnitRule { limit: Limit?, promise: Promise? }
 
 data Rules {
@@ -38,7 +48,7 @@ data Rules {
   units: [UnitRule?; 3],
   allows_under_one: Bool,
   allows_untidy: List<Untidy>,
-  bound_limits: Promise,  // Its rounding and decimals aren't used.
+  bound_limits: Promise,  // Only its limits on the error are used.
 }
 
 fn Promise.accuracy(self) -> Accuracy {
@@ -47,7 +57,26 @@ fn Promise.accuracy(self) -> Accuracy {
     decimals: u8(@decimals),
     max_error: if @max_error is some(most) { Int(most) } else { none },
     max_relative_error: @max_percent.map(parts => Share { parts, per: 100 }),
+    significant_digits: if @significant is some(count) { Int(count) } else { none },
   }
+}
+
+// A scheme is refused unless significant digits go with a rounding and no trimmed decimals.
+fn Promise.with_digits(self, significant: Count?) -> Promise {
+  if significant is none { return Promise { ..self, significant } }
+  Promise { ..self, rounding: @rounding else :nearest, decimals: 0, significant }
+}
+
+// Gives the scheme that many significant digits. With none, no unit has any either.
+fn Rules.with_digits(self, count: Count?) -> Rules {
+  var rules = Rules { ..self, promise: @promise.with_digits(count) }
+  for edit unit in rules.units {
+    if edit unit is some(rule) and rule.promise is some(own) {
+      rule.promise = own.with_digits(if count is none { none } else { own.significant })
+    }
+  }
+
+  rules
 }
 
 // The formatter, with the slips that it may make.
@@ -79,6 +108,7 @@ data Formatter {
   layout: Layout,
   places: Places,
   rounding: Round,
+  significant: Count?,  // It rounds again to these, in a label of one number.
   threshold_slip: Slip,
   is_always_plural: Bool,
   drops_sign: Bool,
@@ -163,7 +193,8 @@ fn Formatter.output(self, input: Int) -> Output {
     (places, rounding) = if rank == ranks.last() { (@places, @rounding) } else { (0, Round.down) }
     size = @ladder.sizes[rank]
     fraction = (rest % size).mul_div(10.pow(places), size, rounding) else panic("it's at most 1000")
-    digits = distance(i128(rest / size) * 10.pow(places) + fraction, 0)
+    var digits = distance(i128(rest / size) * 10.pow(places) + fraction, 0)
+    if @significant is some(count) and ranks.size == 1 { digits = @round_off(digits, count) }
     is_plural = @is_always_plural or digits != 1 or places > 0
     fields.push(Field { digits, places, rank, is_plural })
     rest %= size
@@ -178,6 +209,13 @@ fn Formatter.output(self, input: Int) -> Output {
   }
 
   :numbers(display, Frame { side, means: framing.relations[offset / framing.stride % 3] })
+}
+
+fn Formatter.round_off(self, digits: i128, count: Count) -> i128 {
+  var step = i128(1)
+  while digits / step >= 10.pow(count) { step *= 10 }
+  rounded = Integer.from_i128(digits).div_rounded(Integer.from_i128(step), @rounding)
+  (rounded?.to_i128() else panic("it's no larger than the digits")) * step
 }
 
 fn Formatter.label(self, input: Int) -> Text {
@@ -253,6 +291,31 @@ fn Promise.rounds_to(self, shown: i128, step: i128, truth: i128) -> Bool {
     :away_from_zero => if truth < 0 { is_floor } else { is_ceiling }
     :either_way => is_floor or is_ceiling
   }
+}
+
+// Significant digits are for a label of one number, and any zero that ends its decimals has to be
+// borne out too.
+fn Promise.has_right_digits(
+  self,
+  ladder: Ladder,
+  fields: [Field],
+  shown: i128,
+  input: Int,
+) -> Bool {
+  last = fields[fields.size - 1]
+  step = Field { ..last, digits: 1, places: max(last.places, @decimals) }.thousandths(ladder)
+  is_borne_out = @rounds_to(shown, step, i128(input) * 1000)
+  count = @significant else return is_borne_out
+  rounding = @rounding else return true
+  if fields.size > 1 { return is_borne_out }
+  if last.places > 0 and last.digits % 10 == 0 and not is_borne_out { return false }
+  number = Number {
+    digits: if shown < 0 { -last.digits } else { last.digits },
+    exponent: -last.places,
+  }
+
+  roundings(input, ladder.sizes[last.rank], count, rounding)
+    .any(answer => answer.trimmed() == number.trimmed())
 }
 
 fn Promise.is_close(self, shown: i128, truth: i128) -> Bool {
@@ -367,10 +430,9 @@ fn accuracy_faults(
     rules.units[display.fields[0].rank]?.promise else rules.promise
   }
 
-  last = display.fields[display.fields.size - 1]
-  step = Field { ..last, digits: 1, places: max(last.places, promise.decimals) }.thousandths(ladder)
   shown = frame.signed(display.thousandths(ladder))
-  misled = inputs.first_where(input => not promise.rounds_to(shown, step, i128(input) * 1000))
+  misled =
+    inputs.first_where(input => not promise.has_right_digits(ladder, display.fields, shown, input))
   too_far = inputs.first_where(input => not promise.is_close(shown, i128(input) * 1000))
 
   var faults = List<Fault>()
@@ -441,7 +503,10 @@ fn expect_agreement(formatter: Formatter, rules: Rules) {
 }
 
 test "a check agrees with trying every input" (formatter: Formatter, rules: Rules) {
-  expect_agreement(Formatter { ..formatter, framing: none }, rules)
+  expect_agreement(
+    Formatter { ..formatter, significant: none, framing: none },
+    rules.with_digits(none),
+  )
 }
 
 test "so does a check of labels that have directions and qualifiers" (
@@ -449,5 +514,17 @@ test "so does a check of labels that have directions and qualifiers" (
   framing: Framing,
   rules: Rules,
 ) {
-  expect_agreement(Formatter { ..formatter, framing }, rules)
+  expect_agreement(Formatter { ..formatter, significant: none, framing }, rules.with_digits(none))
+}
+
+test "so does a check that's promised significant digits" (
+  formatter: Formatter,
+  rules: Rules,
+  count: Count,
+) {
+  expect_agreement(formatter, rules.with_digits(count))
+
+  // Most labels of this one are right, or nearly.
+  careful = Formatter { ..formatter, layout: :one_part, significant: count, wraps_at: none }
+  expect_agreement(careful, rules.with_digits(count))
 }

@@ -1,0 +1,82 @@
+// Rounds to significant digits by long division, as a person would, which shares nothing with the
+// package's arithmetic.
+
+import labelcheck { Accuracy, Positive, Rounding, Scheme, SignificantDigits, Unit }
+import ./directions { faults_of }
+
+// The number digits * 10^exponent.
+pub data Number { digits: i128, exponent: Int }
+
+// Equal numbers are the same once their zeros are trimmed.
+pub fn Number.trimmed(self) -> Number {
+  if @digits == 0 { return Number { digits: 0, exponent: 0 } }
+  var number = self
+  while number.digits % 10 == 0 {
+    number = Number { digits: number.digits / 10, exponent: number.exponent + 1 }
+  }
+
+  number
+}
+
+// What input / size may round to. There are two answers for a tie, or if either way will do.
+pub fn roundings(input: Int, size: Int, count: SignificantDigits, way: Rounding) -> List<Number> {
+  if input == 0 { return [Number { digits: 0, exponent: 0 }] }
+  sign = input.sign()
+  var rest = i128(input) * sign, divisor = i128(size), exponent = 0
+  while rest >= divisor * 10 {
+    divisor *= 10
+    exponent += 1
+  }
+
+  var digits = rest / divisor
+  rest %= divisor
+  while digits == 0 or "{digits}".size < count {
+    digits = digits * 10 + rest * 10 / divisor
+    rest = rest * 10 % divisor
+    exponent -= 1
+  }
+
+  (goes_down, goes_up) = match way {
+    :nearest => (rest * 2 <= divisor, rest * 2 >= divisor)
+    :toward_zero => (true, false)
+    :away_from_zero => (rest == 0, rest > 0)
+    :either_way => (true, rest > 0)
+  }
+
+  var answers = List<Number>()
+  if goes_down { answers.push(Number { digits: digits * sign, exponent }) }
+  if goes_up {
+    answers.push(Number { digits: (digits + 1) * sign, exponent })
+  }
+
+  answers
+}
+
+fn Number.label(self) -> Text {
+  sign = if @digits < 0 { "-" } else { "" }
+  digits = "{max(@digits, -@digits)}"
+  if @exponent >= 0 { return sign + digits + "0".repeat(@exponent) }
+  padded = digits.pad_start(1 - @exponent, '0')
+  point = padded.size + @exponent
+  "{sign}{padded[..point]}.{padded[point..]}"
+}
+
+test "of the numbers near a rounding, just those that long division gives pass" (
+  input: Int,
+  size: Positive,
+  count: SignificantDigits,
+  way: Rounding,
+) {
+  accuracy = Accuracy { rounding: way, significant_digits: count }
+  scheme = Scheme { units: [Unit.symbol("", size)], accuracy }
+  answers = roundings(input, size, count, way)
+  for answer in answers { expect faults_of(scheme, answer.label(), input) == [] }
+
+  // Some of these are a whole step away, and the rest have a digit too many.
+  for tenths in -11..=11 {
+    near = Number { digits: answers[0].digits * 10 + tenths, exponent: answers[0].exponent - 1 }
+    is_right = answers.any(answer => answer.trimmed() == near.trimmed())
+    expect faults_of(scheme, near.trimmed().label(), input)
+      == if is_right { [] } else { [:misleading_precision(input)] }
+  }
+}
