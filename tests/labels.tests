@@ -20,9 +20,9 @@ table Marks | decimal: Str | group: Str {
   arabic    | "\u{66b}"    | "\u{66c}"
 }
 
-table Minus  | sign: Str {
-  hyphen     | "-"
-  true_minus | "\u{2212}"
+pub table Minus | sign: Str {
+  hyphen        | "-"
+  true_minus    | "\u{2212}"
 }
 
 table Space | gap: Str {

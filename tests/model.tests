@@ -7,7 +7,7 @@ import labelcheck {
   Scheme, Share, Side, Untidy,
 }
 import ./division { Number, roundings }
-import ./labels { Display, Field, Ladder, Places, Style, scheme_for }
+import ./labels { Display, Field, Ladder, Minus, Places, Style, scheme_for }
 
 // A sweep covers this many inputs after its first, and can lie anywhere in an Int.
 const width = 400
@@ -93,6 +93,7 @@ type Stride = Int where 1 <= it <= width
 data Framing {
   has_negative: Bool,
   has_positive: Bool,
+  listed_minus: Minus?,  // The scheme also has this sign as a negative direction.
   pointing: Pointing,
   relations: [Relation?; 3],
   stride: Stride,
@@ -226,6 +227,22 @@ fn Formatter.label(self, input: Int) -> Text {
   }
 }
 
+fn Formatter.starts_with_listed_minus(self, input: Int) -> Bool {
+  @framing?.listed_minus is some(minus) and @label(input).starts_with(minus.sign)
+}
+
+// A minus sign can't be read inside a bound, so that of "-5 eggs+" is a direction, if it's listed.
+fn Formatter.meaning(self, input: Int) -> Output {
+  output = @output(input)
+  if output is :numbers(display, frame)
+      and frame == Frame { means: :at_least }
+      and @starts_with_listed_minus(input) {
+    return :numbers(Display { ..display, is_negative: false }, Frame { ..frame, side: :negative })
+  }
+
+  output
+}
+
 fn Formatter.scheme(self, rules: Rules) -> Scheme {
   clock_rank: Size? = match @layout {
     :clock => 0
@@ -241,6 +258,10 @@ fn Formatter.scheme(self, rules: Rules) -> Scheme {
   if @framing is some(framing) {
     Accuracy { max_error, max_relative_error, .. } = rules.bound_limits.accuracy()
     scheme.directions = framing.sides().map(direction_for)
+    if framing.listed_minus is some(minus) {
+      scheme.directions.insert(0, Direction { before: minus.sign, side: :negative })
+    }
+
     scheme.qualifiers = Relation.all.map(means => {
       if means is :about { return qualifier_for(means) }
       Qualifier { ..qualifier_for(means), max_error, max_relative_error }
@@ -406,9 +427,12 @@ fn frame_faults(
   frame: Frame,
   inputs: [Int],
 ) -> List<Fault> {
-  listed = (formatter.framing else return []).sides()
+  framing = formatter.framing else return []
+  var listed = framing.sides(), pointing = frame
+  if framing.listed_minus is not none { listed.push(:negative) }
+  if formatter.starts_with_listed_minus(inputs[0]) { pointing.side = :negative }
   inside = display.thousandths(formatter.ladder)
-  misdirected = inputs.first_where(input => frame.points_away(listed, inside, input))
+  misdirected = inputs.first_where(input => pointing.points_away(listed, inside, input))
   outside = inputs.first_where(input => not frame.is_true_of(inside, input))
 
   var faults = List<Fault>()
@@ -444,7 +468,7 @@ fn accuracy_faults(
 fn own_faults(formatter: Formatter, rules: Rules, run: Run) -> List<Fault> {
   // The inside of the run is tried too, to show that the package loses nothing by leaving it out.
   inputs = [run.first, run.last] + List.filled_by(run.last - run.first, at => run.first + at)
-  match formatter.output(run.first) {
+  match formatter.meaning(run.first) {
     :garbage => [:unreadable(:no_number)]
     :phrase(phrase) => {
       furthest_under = inputs.filter(input => input < phrase.from).min()
@@ -461,7 +485,7 @@ fn own_faults(formatter: Formatter, rules: Rules, run: Run) -> List<Fault> {
 
 fn model_findings(formatter: Formatter, rules: Rules, runs: [Run]) -> List<Finding> {
   first = formatter.first_input()
-  amounts = List.filled_by(width + 1, at => formatter.output(first + at).place(formatter.ladder))
+  amounts = List.filled_by(width + 1, at => formatter.meaning(first + at).place(formatter.ladder))
 
   var findings = List<Finding>()
   for run in runs {
@@ -514,7 +538,27 @@ test "so does a check of labels that have directions and qualifiers" (
   framing: Framing,
   rules: Rules,
 ) {
-  expect_agreement(Formatter { ..formatter, significant: none, framing }, rules.with_digits(none))
+  expect_agreement(
+    Formatter {
+      ..formatter,
+      significant: none,
+      framing: Framing { ..framing, listed_minus: none },
+    },
+    rules.with_digits(none),
+  )
+}
+
+test "so does a check whose scheme lists a minus sign as a direction" (
+  formatter: Formatter,
+  framing: Framing,
+  listed_minus: Minus,
+  rules: Rules,
+) {
+  signed = Framing { ..framing, listed_minus, pointing: each(framing.pointing, :by_minus_sign) }
+  expect_agreement(
+    Formatter { ..formatter, framing: signed },
+    rules.with_digits(rules.promise.significant),
+  )
 }
 
 test "so does a check that's promised significant digits" (
