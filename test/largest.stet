@@ -1,6 +1,6 @@
 // Runs the built package at sizes that would be too slow in a test.
 
-import labelcheck { Direction, Options, Qualifier, Scheme }
+import labelcheck { Accuracy, Direction, Options, Qualifier, Scheme }
 
 // A formatter that shows every digit uses up the default million transitions.
 fn stops_at_a_million_changes() -> Bool {
@@ -41,6 +41,24 @@ fn judges_a_million_bounds() -> Bool {
     and report.findings.all(found => found.faults == [:false_bound(found.run.first)])
 }
 
+// Shows all 19 digits of the smallest Ints, where 18 are promised, so nine labels in ten mislead.
+fn judges_a_million_roundings() -> Bool {
+  scheme = Scheme { ..Scheme.powers(10, [""]), accuracy: Accuracy { significant_digits: 18 } }
+  options = Options { from: Int.min_value(), to: Int.min_value() + 999_999 }
+  report = labelcheck.check(scheme, count => "{count}", options)
+  report.findings.size == 900_000 and report.findings.all(found => {
+    found.run.first % 10 != 0 and found.faults == [:misleading_precision(found.run.first)]
+  })
+}
+
+fn rounds_a_million_digits() -> Bool {
+  scheme = Scheme { ..Scheme.counts(), accuracy: Accuracy { significant_digits: 20 } }
+  start = "1.2" + "0".repeat(1_000_000)
+  options = Options { from: 1200, to: 1200 }
+  labelcheck.check(scheme, _ => start + "K", options).is_clean()
+    and not labelcheck.check(scheme, _ => start + "1K", options).is_clean()
+}
+
 fn main() {
   if not stops_at_a_million_changes() {
     panic("a sweep that ran out of transitions gave the wrong report")
@@ -48,4 +66,6 @@ fn main() {
 
   if not reads_a_million_digits() { panic("a label with a million digits was misread") }
   if not judges_a_million_bounds() { panic("a million false bounds gave the wrong report") }
+  if not judges_a_million_roundings() { panic("a million roundings gave the wrong report") }
+  if not rounds_a_million_digits() { panic("a rounding with a million digits was misjudged") }
 }
