@@ -3,7 +3,10 @@
 
 import big { Integer, power }
 import ./quantity { Quantity, shifted }
-import ./significance { SignificantDigits, is_significant_rounding, rounds_to_significant }
+import ./significance {
+  SignificantDigits, is_significant_rounding, rounds_to_significant, significance_has_no_gap,
+}
+import ./units { Positive }
 
 // How an input is rounded to the last digit that its label shows, or to its significant digits.
 pub type Rounding =
@@ -31,7 +34,7 @@ pub data Accuracy {
 }
 
 // Whether the digits shown are a true rounding of the input. The unit is the label's last.
-pub fn Accuracy.allows_digits(self, shown: Quantity, unit_size: Int, input: Int) -> Bool {
+pub fn Accuracy.allows_digits(self, shown: Quantity, unit_size: Positive, input: Int) -> Bool {
   claim result == @keeps_rounding(shown, unit_size, input)
 
   rounding = @rounding else return true
@@ -89,6 +92,7 @@ fn scaled_error(shown: Quantity, input: Int) -> Integer {
 // The promises in a claim's unbounded arithmetic, with each fraction multiplied out.
 
 pub spec fn Accuracy.keeps_rounding(self, shown: Quantity, unit_size: Int, input: Int) -> Bool {
+  opaque
   rounding = @rounding else return true
   scale = power(10, Int(@decimals) - shown.places)
   label = shown.digits.value() * scale
@@ -131,10 +135,19 @@ pub proof fn rounding_has_no_gap(
 ) {
   // A label that showed part of a step could be a truncation of inputs on both sides of zero.
   require shown.digits.value() == 0 or shown.digits.value().abs() >= unit_size
-  require first <= input <= last
+  require unit_size >= 1, first <= input <= last
   claim if promise.keeps_rounding(shown, unit_size, first)
       and promise.keeps_rounding(shown, unit_size, last) {
     promise.keeps_rounding(shown, unit_size, input)
+  }
+
+  scale = power(10, shown.places)
+  trimmed = power(10, Int(promise.decimals) - shown.places)
+  prove first * scale <= input * scale <= last * scale
+  prove first * scale * trimmed <= input * scale * trimmed <= last * scale * trimmed
+  prove shown.digits.value() == 0 or (shown.digits.value() * trimmed).abs() >= unit_size
+  if promise.rounding is some(rounding) and promise.significant_digits is some(count) {
+    significance_has_no_gap(rounding, count, shown, unit_size, first, input, last)
   }
 }
 

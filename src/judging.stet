@@ -201,6 +201,10 @@ fn accuracy_of(scheme: Scheme, parts: Parts, reading: Reading) -> Accuracy {
 
 // Whether the label's direction, or its lack of one, suits the input.
 fn points_to(scheme: Scheme, reading: Reading, label: Str, input: Int) -> Bool {
+  claim if reading.shape is :parts(_) {
+    result == not verdicts.has_wrong_direction(scheme, reading, label, input)
+  }
+
   if input == 0 { return true }
   side: Side = if input < 0 { :negative } else { :positive }
   if reading.direction is some(direction) { return direction.side == side }
@@ -210,6 +214,8 @@ fn points_to(scheme: Scheme, reading: Reading, label: Str, input: Int) -> Bool {
 
 // "-5" reads with no direction, since that's tried first, even if the scheme lists "-…" as one.
 fn starts_with_listed_minus(scheme: Scheme, label: Str) -> Bool {
+  claim result == verdicts.has_listed_minus(scheme, label)
+
   scheme.directions.any(direction => {
     direction.side is :negative
       and direction.after.is_empty()

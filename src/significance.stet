@@ -1,8 +1,10 @@
 // Rounding to significant digits, where the size of a step depends on the input.
 
-import big { Integer, Nat, power }
+import big { Integer, NatDivision, power }
 import ./accuracy { Rounding }
 import ./quantity { Quantity, shifted }
+import ./tidiness { has_more_digits }
+import ./units { Positive }
 
 pub type SignificantDigits = Int where 1 <= it <= 20
 
@@ -15,34 +17,31 @@ pub fn rounds_to_significant(
   rounding: Rounding,
   count: SignificantDigits,
   shown: Quantity,
-  unit_size: Int,
+  unit_size: Positive,
   input: Int,
 ) -> Bool {
-  claim if unit_size >= 1 {
-    result == is_significant_rounding(rounding, count, shown, unit_size, input)
-  }
+  claim result == is_significant_rounding(rounding, count, shown, unit_size, input)
 
   if input == 0 { return shown.digits.is_zero() }
-  amount = shifted(Integer.from_int(input), finest_place)
-  unit = Integer.from_int(unit_size)
-  zeros = digit_count(divide(amount, unit).quotient) - count
 
-  // These three are also multiplied by 10^shown.places, as shown.digits is.
+  // These are also multiplied by 10^shown.places, as shown.digits is.
   label = shifted(shown.digits, finest_place)
-  truth = shifted(amount, shown.places)
-  step = shifted(shifted(unit, zeros), shown.places)
+  truth = shifted(shifted(Integer.from_int(input), shown.places), finest_place)
+  finest = shifted(Integer.from_int(unit_size), shown.places)
+
+  proof has_enough_digits(input, unit_size, power(10, shown.places), count)
+  spare = divide(truth, finest).quotient.decimal().size - count
+  proof drops_spare_digits(rounding, count, label.value(), truth.value(), finest.value(), spare)
+  step = shifted(finest, spare)
   rounding.allows(label, truth, step) and divide(label, step).remainder.is_zero()
 }
 
-fn divide(amount: Integer, size: Integer) -> big.NatDivision {
-  amount.magnitude.div_rem(size.magnitude) else panic("a unit's size is at least 1")
+fn divide(amount: Integer, step: Integer) -> NatDivision {
+  amount.magnitude.div_rem(step.magnitude) else panic("a unit's size is at least 1")
 }
-
-fn digit_count(number: Nat) -> Size { number.decimal().size }
 
 // The same in a claim's unbounded arithmetic.
 
-// The step is the unit times a power of ten, of which the input has just `count` whole digits.
 pub spec fn is_significant_rounding(
   rounding: Rounding,
   count: Int,
@@ -51,19 +50,176 @@ pub spec fn is_significant_rounding(
   input: Int,
 ) -> Bool {
   opaque
-  if input == 0 { return shown.digits.value() == 0 }
-  amount = input * power(10, finest_place)
-  label = shown.digits.value() * power(10, finest_place)
   scale = power(10, shown.places)
-  any zeros: Int {
-    step = unit_size * power(10, zeros)
-    zeros >= 0
-      and has_digits(amount, step, count)
-      and label.abs() % (step * scale) == 0
-      and rounding.keeps(label, amount * scale, step * scale)
+  label = shown.digits.value() * power(10, finest_place)
+  truth = input * scale * power(10, finest_place)
+  rounds_to(rounding, count, label, truth, unit_size * scale)
+}
+
+// The step grows tenfold until the truth has no more than `count` whole digits of it. The label is
+// then a whole number of steps, and the truth rounds to it.
+spec fn rounds_to(rounding: Rounding, count: Int, label: Int, truth: Int, step: Int) -> Bool {
+  decreases max(truth.abs() + 1 - step, 0)
+
+  if step < 1 { return false }
+  if truth.abs() < step * power(10, count) {
+    label.abs() % step == 0 and rounding.keeps(label, truth, step)
+  } else {
+    rounds_to(rounding, count, label, truth, step * 10)
   }
 }
 
-spec fn has_digits(amount: Int, step: Int, count: Int) -> Bool {
-  step * power(10, count - 1) <= amount.abs() < step * power(10, count)
+// The finest step is fine enough for any input but 0.
+proof fn has_enough_digits(input: Int, unit_size: Int, scale: Int, count: Int) {
+  require input != 0, 1 <= unit_size <= Int.max_value(), scale >= 1, 1 <= count <= 20
+
+  spec truth = input * scale * power(10, finest_place)
+
+  claim truth.abs() >= unit_size * scale * power(10, count - 1)
+  claim decimal(truth.abs() / (unit_size * scale)).size >= count
+
+  prove power(10, count - 1) <= power(10, 19) by { cases count }
+  prove power(10, finest_place) == power(10, 19) * power(10, 19)
+  prove unit_size * power(10, count - 1) <= power(10, finest_place)
+  prove truth.abs() >= scale * power(10, finest_place)
+  mul_monotonic(unit_size * power(10, count - 1), power(10, finest_place), scale)
+  if count > 1 { counts_digits(truth.abs(), unit_size * scale, count - 1) }
+}
+
+proof fn counts_digits(amount: Int, step: Int, count: Int) {
+  require amount >= 0, step >= 1, count >= 1
+  claim (decimal(amount / step).size <= count) == (amount < step * power(10, count))
+
+  has_more_digits(amount / step, count)
+  quotient_bound(amount, step, power(10, count))
+}
+
+proof fn drops_spare_digits(
+  rounding: Rounding,
+  count: Int,
+  label: Int,
+  truth: Int,
+  finest: Int,
+  spare: Int,
+) {
+  require count >= 1, finest >= 1, spare >= 0, decimal(truth.abs() / finest).size == count + spare
+  decreases spare
+
+  spec step = finest * power(10, spare)
+
+  claim rounds_to(rounding, count, label, truth, finest)
+    == (label.abs() % step == 0 and rounding.keeps(label, truth, step))
+
+  counts_digits(truth.abs(), finest, count)
+  if spare > 0 {
+    prove truth.abs() / (finest * 10) == truth.abs() / finest / 10
+    drops_spare_digits(rounding, count, label, truth, finest * 10, spare - 1)
+    prove step == finest * 10 * power(10, spare - 1)
+  }
+}
+
+// The inputs that round to a label form one unbroken range, though their steps may differ.
+pub proof fn significance_has_no_gap(
+  rounding: Rounding,
+  count: Int,
+  shown: Quantity,
+  unit_size: Int,
+  first: Int,
+  input: Int,
+  last: Int,
+) {
+  require unit_size >= 1, count >= 1, first <= input <= last
+  claim if is_significant_rounding(rounding, count, shown, unit_size, first)
+      and is_significant_rounding(rounding, count, shown, unit_size, last) {
+    is_significant_rounding(rounding, count, shown, unit_size, input)
+  }
+
+  scale = power(10, shown.places)
+  fine = power(10, finest_place)
+  prove first * scale <= input * scale <= last * scale
+  prove first * scale * fine <= input * scale * fine <= last * scale * fine
+  rounds_between(
+    rounding,
+    count,
+    shown.digits.value() * fine,
+    first * scale * fine,
+    input * scale * fine,
+    last * scale * fine,
+    unit_size * scale,
+  )
+}
+
+proof fn rounds_between(
+  rounding: Rounding,
+  count: Int,
+  label: Int,
+  low: Int,
+  truth: Int,
+  high: Int,
+  step: Int,
+) {
+  require count >= 1, step >= 1, low <= truth <= high
+  decreases max(truth.abs() + 1 - step, 0)
+  claim if rounds_to(rounding, count, label, low, step)
+      and rounds_to(rounding, count, label, high, step) {
+    rounds_to(rounding, count, label, truth, step)
+  }
+
+  edge = step * power(10, count)
+  prove edge >= step
+  stays_on_its_side(rounding, count, label, low, step)
+  stays_on_its_side(rounding, count, label, high, step)
+  if truth.abs() >= edge {
+    // An end that has a finer step rounds to the edge, which can stand in for it.
+    from = if low.abs() < edge { label } else { low }
+    to = if high.abs() < edge { label } else { high }
+    if from <= truth <= to {
+      rounds_between(rounding, count, label, from, truth, to, step * 10)
+    }
+
+    edge_rounds_to_itself(rounding, count, label, step)
+  }
+}
+
+proof fn edge_rounds_to_itself(rounding: Rounding, count: Int, label: Int, step: Int) {
+  require count >= 1, step >= 1
+  claim if label.abs() == step * power(10, count) {
+    rounds_to(rounding, count, label, label, step * 10)
+  }
+
+  index_splits(power(10, count - 1), 0, step * 10)
+}
+
+// Rounding never takes the truth across zero, or across the edge where its step grows.
+proof fn stays_on_its_side(rounding: Rounding, count: Int, label: Int, truth: Int, step: Int) {
+  require count >= 1, step >= 1
+  decreases max(truth.abs() + 1 - step, 0)
+
+  spec edge = step * power(10, count)
+
+  claim if rounds_to(rounding, count, label, truth, step) {
+    (if truth >= edge { label >= edge })
+      and (if truth <= -edge { label <= -edge })
+      and if truth.abs() < edge { label.abs() <= edge }
+  }
+
+  prove edge >= step
+  if truth.abs() < edge {
+    multiples_are_apart(label.abs(), step, power(10, count))
+  } else {
+    stays_on_its_side(rounding, count, label, truth, step * 10)
+    prove edge == step * 10 * power(10, count - 1)
+    prove step * 10 * power(10, count) == edge * 10
+    prove edge >= step * 10
+    multiples_are_apart(label.abs(), step * 10, power(10, count - 1))
+  }
+}
+
+proof fn multiples_are_apart(amount: Int, step: Int, steps: Int) {
+  require amount >= 0, step >= 1
+  claim if amount % step == 0 {
+    amount == step * steps or (amount - step * steps).abs() >= step
+  }
+
+  scaling_keeps_order(amount / step, steps, step)
 }

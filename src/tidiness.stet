@@ -69,7 +69,7 @@ fn field_width(scheme: Scheme, rank: Size) -> Int {
   max("{largest}".size, 2)
 }
 
-proof fn has_more_digits(number: Int, digits: Int) {
+pub proof fn has_more_digits(number: Int, digits: Int) {
   require number >= 0, digits >= 1
   decreases digits
   claim (digits < decimal(number).size) == (power(10, digits) <= number)

@@ -246,7 +246,7 @@ pub spec fn has_wrong_direction(scheme: Scheme, reading: Reading, label: Str, in
     and reading.shape is :parts(_)
     and if reading.direction is some(direction) {
       not is_on_side(input, direction.side)
-    } else if points_by_its_minus(scheme, reading, label) {
+    } else if reading.has_minus and has_listed_minus(scheme, label) {
       not is_on_side(input, :negative)
     } else {
       reading.quantity.digits.value() != 0
@@ -255,10 +255,10 @@ pub spec fn has_wrong_direction(scheme: Scheme, reading: Reading, label: Str, in
 }
 
 // The label starts with a minus sign, and the scheme lists just that sign as a negative direction.
-spec fn points_by_its_minus(scheme: Scheme, reading: Reading, label: Str) -> Bool {
-  reading.has_minus
-    and ((label.starts_with("-") and lists_as_negative(scheme, "-"))
-      or (label.starts_with("\u{2212}") and lists_as_negative(scheme, "\u{2212}")))
+pub spec fn has_listed_minus(scheme: Scheme, label: Str) -> Bool {
+  opaque
+  (label.starts_with("-") and lists_as_negative(scheme, "-"))
+    or (label.starts_with("\u{2212}") and lists_as_negative(scheme, "\u{2212}"))
 }
 
 spec fn lists_as_negative(scheme: Scheme, sign: [u8]) -> Bool {
