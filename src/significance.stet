@@ -1,7 +1,7 @@
 // Rounding to significant digits, where the size of a step depends on the input.
 
-import big { Integer, NatDivision, power }
-import ./accuracy { Rounding }
+import big { Integer, NatDivision, exponents_add, power }
+import ./accuracy { Accuracy, Rounding }
 import ./quantity { Quantity, shifted }
 import ./tidiness { has_more_digits }
 import ./units { Positive }
@@ -21,6 +21,7 @@ pub fn rounds_to_significant(
   input: Int,
 ) -> Bool {
   claim result == is_significant_rounding(rounding, count, shown, unit_size, input)
+  claim never panics except ["deep recursion"]
 
   if input == 0 { return shown.digits.is_zero() }
 
@@ -222,4 +223,118 @@ proof fn multiples_are_apart(amount: Int, step: Int, steps: Int) {
   }
 
   scaling_keeps_order(amount / step, steps, step)
+}
+
+// These are about the harm, in terms of the amount that a person would take from the label.
+
+// A label that passes is zero only for 0. Otherwise it's on its input's side of zero, and is off by
+// less than one part in 10^(count - 1).
+pub proof fn a_rounding_never_misleads(
+  rounding: Rounding,
+  count: Int,
+  shown: Quantity,
+  unit_size: Int,
+  input: Int,
+) {
+  require 1 <= count <= 20, 1 <= unit_size <= Int.max_value()
+
+  spec scale = power(10, shown.places)
+  spec digits = shown.digits.value()
+
+  claim if is_significant_rounding(rounding, count, shown, unit_size, input) {
+    (digits < 0) == (input < 0)
+      and (digits == 0) == (input == 0)
+      and if input != 0 {
+        (digits - input * scale).abs() * power(10, count - 1) < (input * scale).abs()
+      }
+  }
+
+  fine = power(10, finest_place)
+  if input == 0 {
+    multiples_are_apart((digits * fine).abs(), unit_size * scale, 0)
+  } else {
+    has_enough_digits(input, unit_size, scale, count)
+    stays_close(rounding, count, digits * fine, input * scale * fine, unit_size * scale)
+    mul_monotonic(1, power(10, count - 1), (digits - input * scale).abs())
+  }
+}
+
+proof fn stays_close(rounding: Rounding, count: Int, label: Int, truth: Int, step: Int) {
+  require count >= 1, step >= 1, truth.abs() >= step * power(10, count - 1)
+  decreases max(truth.abs() + 1 - step, 0)
+  claim if rounds_to(rounding, count, label, truth, step) {
+    (label - truth).abs() * power(10, count - 1) < truth.abs()
+  }
+
+  if truth.abs() < step * power(10, count) {
+    scaling_keeps_order((label - truth).abs(), step, power(10, count - 1))
+  } else {
+    stays_close(rounding, count, label, truth, step * 10)
+  }
+}
+
+// Only a zero at the end of the decimals can get a true rounding blamed. The label's digits are its
+// number times the unit's size.
+pub proof fn only_a_last_zero_needs_more(
+  promise: Accuracy,
+  shown: Quantity,
+  unit_size: Int,
+  input: Int,
+) {
+  require unit_size >= 1, promise.decimals == 0
+  require shown.places == 0 or shown.digits.value().abs() % (unit_size * 10) != 0
+  claim if promise.rounding is some(rounding) and promise.significant_digits is some(count) {
+    promise.keeps_rounding(shown, unit_size, input)
+      == is_significant_rounding(rounding, count, shown, unit_size, input)
+  }
+
+  if shown.places > 0
+      and promise.rounding is some(rounding)
+      and promise.significant_digits is some(count) {
+    truth = input * power(10, shown.places)
+    no_step_passes_the_last_digit(
+      rounding,
+      count,
+      shown.digits.value(),
+      truth,
+      unit_size,
+      shown.places,
+    )
+  }
+}
+
+proof fn no_step_passes_the_last_digit(
+  rounding: Rounding,
+  count: Int,
+  digits: Int,
+  truth: Int,
+  unit_size: Int,
+  zeros: Int,
+) {
+  require count >= 1, unit_size >= 1, zeros >= 0, digits.abs() % (unit_size * 10) != 0
+
+  spec fine = power(10, finest_place)
+  spec step = unit_size * power(10, zeros)
+
+  decreases max((truth * power(10, finest_place)).abs() + 1 - unit_size * power(10, zeros), 0)
+
+  claim if rounds_to(rounding, count, digits * fine, truth * fine, step) {
+    rounding.keeps(digits, truth, unit_size)
+  }
+
+  if (truth * fine).abs() >= step * power(10, count) {
+    prove unit_size * power(10, zeros + 1) == step * 10
+    no_step_passes_the_last_digit(rounding, count, digits, truth, unit_size, zeros + 1)
+  } else if zeros <= finest_place {
+    exponents_add(10, zeros, finest_place - zeros)
+    prove step <= unit_size * fine
+  } else if (digits * fine).abs() % step == 0 {
+    extra = power(10, zeros - finest_place - 1)
+    exponents_add(10, finest_place + 1, zeros - finest_place - 1)
+    steps = (digits * fine).abs() / step
+    prove step == unit_size * 10 * extra * fine
+    prove digits.abs() * fine == steps * step
+    prove digits.abs() == steps * extra * (unit_size * 10)
+    index_splits(steps * extra, 0, unit_size * 10)
+  }
 }

@@ -54,7 +54,7 @@ pub proof fn no_framing_adds_no_fault(scheme: Scheme, label: Str, other: Str, in
   }
 }
 
-// These two are about the harm, in terms of the signed quantity that a person would take from the
+// These three are about the harm, in terms of the signed quantity that a person would take from the
 // label, and not of the rules.
 
 // A label with a direction never passes if it's across zero from its input, and is never blamed if
@@ -64,6 +64,21 @@ pub proof fn a_direction_never_misleads(scheme: Scheme, label: Str, input: Int) 
     agreement = reading.quantity.digits.value() * input
     (if agreement < 0 { has_wrong_direction(scheme, reading, label, input) })
       and if agreement > 0 { not has_wrong_direction(scheme, reading, label, input) }
+  }
+}
+
+// A negative label that starts with a listed minus sign is blamed for just the positive inputs. A
+// positive label is never blamed for one, unless the scheme has a positive direction to give it.
+pub proof fn a_listed_minus_never_misleads(scheme: Scheme, label: Str, input: Int) {
+  claim if meaning(scheme, label) is some(reading)
+      and reading.shape is :parts(_)
+      and reading.direction is none {
+    digits = reading.quantity.digits.value()
+    is_blamed = has_wrong_direction(scheme, reading, label, input)
+    (if digits < 0 and has_listed_minus(scheme, label) { is_blamed == (input > 0) })
+      and if digits > 0 and input > 0 and is_blamed {
+        any direction in scheme.directions { direction.side == :positive }
+      }
   }
 }
 
