@@ -144,7 +144,6 @@ pub proof fn rounding_has_no_gap(
   scale = power(10, shown.places)
   trimmed = power(10, Int(promise.decimals) - shown.places)
   prove first * scale <= input * scale <= last * scale
-  prove first * scale * trimmed <= input * scale * trimmed <= last * scale * trimmed
   prove shown.digits.value() == 0 or (shown.digits.value() * trimmed).abs() >= unit_size
   if promise.rounding is some(rounding) and promise.significant_digits is some(count) {
     significance_has_no_gap(rounding, count, shown, unit_size, first, input, last)

@@ -79,11 +79,7 @@ proof fn has_enough_digits(input: Int, unit_size: Int, scale: Int, count: Int) {
   claim truth.abs() >= unit_size * scale * power(10, count - 1)
   claim decimal(truth.abs() / (unit_size * scale)).size >= count
 
-  prove power(10, count - 1) <= power(10, 19) by { cases count }
-  prove power(10, finest_place) == power(10, 19) * power(10, 19)
   prove unit_size * power(10, count - 1) <= power(10, finest_place)
-  prove truth.abs() >= scale * power(10, finest_place)
-  mul_monotonic(unit_size * power(10, count - 1), power(10, finest_place), scale)
   if count > 1 { counts_digits(truth.abs(), unit_size * scale, count - 1) }
 }
 
@@ -92,9 +88,9 @@ proof fn counts_digits(amount: Int, step: Int, count: Int) {
   claim (decimal(amount / step).size <= count) == (amount < step * power(10, count))
 
   has_more_digits(amount / step, count)
-  quotient_bound(amount, step, power(10, count))
 }
 
+// Counting the digits finds the same step as growing it does.
 proof fn drops_spare_digits(
   rounding: Rounding,
   count: Int,
@@ -115,7 +111,6 @@ proof fn drops_spare_digits(
   if spare > 0 {
     prove truth.abs() / (finest * 10) == truth.abs() / finest / 10
     drops_spare_digits(rounding, count, label, truth, finest * 10, spare - 1)
-    prove step == finest * 10 * power(10, spare - 1)
   }
 }
 
@@ -137,8 +132,6 @@ pub proof fn significance_has_no_gap(
 
   scale = power(10, shown.places)
   fine = power(10, finest_place)
-  prove first * scale <= input * scale <= last * scale
-  prove first * scale * fine <= input * scale * fine <= last * scale * fine
   rounds_between(
     rounding,
     count,
@@ -167,9 +160,7 @@ proof fn rounds_between(
   }
 
   edge = step * power(10, count)
-  prove edge >= step
   stays_on_its_side(rounding, count, label, low, step)
-  stays_on_its_side(rounding, count, label, high, step)
   if truth.abs() >= edge {
     // An end that has a finer step rounds to the edge, which can stand in for it.
     from = if low.abs() < edge { label } else { low }
@@ -177,18 +168,7 @@ proof fn rounds_between(
     if from <= truth <= to {
       rounds_between(rounding, count, label, from, truth, to, step * 10)
     }
-
-    edge_rounds_to_itself(rounding, count, label, step)
   }
-}
-
-proof fn edge_rounds_to_itself(rounding: Rounding, count: Int, label: Int, step: Int) {
-  require count >= 1, step >= 1
-  claim if label.abs() == step * power(10, count) {
-    rounds_to(rounding, count, label, label, step * 10)
-  }
-
-  index_splits(power(10, count - 1), 0, step * 10)
 }
 
 // Rounding never takes the truth across zero, or across the edge where its step grows.
@@ -204,25 +184,7 @@ proof fn stays_on_its_side(rounding: Rounding, count: Int, label: Int, truth: In
       and if truth.abs() < edge { label.abs() <= edge }
   }
 
-  prove edge >= step
-  if truth.abs() < edge {
-    multiples_are_apart(label.abs(), step, power(10, count))
-  } else {
-    stays_on_its_side(rounding, count, label, truth, step * 10)
-    prove edge == step * 10 * power(10, count - 1)
-    prove step * 10 * power(10, count) == edge * 10
-    prove edge >= step * 10
-    multiples_are_apart(label.abs(), step * 10, power(10, count - 1))
-  }
-}
-
-proof fn multiples_are_apart(amount: Int, step: Int, steps: Int) {
-  require amount >= 0, step >= 1
-  claim if amount % step == 0 {
-    amount == step * steps or (amount - step * steps).abs() >= step
-  }
-
-  scaling_keeps_order(amount / step, steps, step)
+  if truth.abs() >= edge { stays_on_its_side(rounding, count, label, truth, step * 10) }
 }
 
 // These are about the harm, in terms of the amount that a person would take from the label.
@@ -250,9 +212,7 @@ pub proof fn a_rounding_never_misleads(
   }
 
   fine = power(10, finest_place)
-  if input == 0 {
-    multiples_are_apart((digits * fine).abs(), unit_size * scale, 0)
-  } else {
+  if input != 0 {
     has_enough_digits(input, unit_size, scale, count)
     stays_close(rounding, count, digits * fine, input * scale * fine, unit_size * scale)
     mul_monotonic(1, power(10, count - 1), (digits - input * scale).abs())
@@ -266,9 +226,7 @@ proof fn stays_close(rounding: Rounding, count: Int, label: Int, truth: Int, ste
     (label - truth).abs() * power(10, count - 1) < truth.abs()
   }
 
-  if truth.abs() < step * power(10, count) {
-    scaling_keeps_order((label - truth).abs(), step, power(10, count - 1))
-  } else {
+  if truth.abs() >= step * power(10, count) {
     stays_close(rounding, count, label, truth, step * 10)
   }
 }
@@ -303,6 +261,7 @@ pub proof fn only_a_last_zero_needs_more(
   }
 }
 
+// A label whose last digit isn't zero is no multiple of a step that's larger than that digit's.
 proof fn no_step_passes_the_last_digit(
   rounding: Rounding,
   count: Int,
@@ -323,7 +282,6 @@ proof fn no_step_passes_the_last_digit(
   }
 
   if (truth * fine).abs() >= step * power(10, count) {
-    prove unit_size * power(10, zeros + 1) == step * 10
     no_step_passes_the_last_digit(rounding, count, digits, truth, unit_size, zeros + 1)
   } else if zeros <= finest_place {
     exponents_add(10, zeros, finest_place - zeros)
