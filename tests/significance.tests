@@ -10,11 +10,11 @@ fn promising(scheme: Scheme, count: SignificantDigits, rounding: Rounding = :nea
   Scheme { ..scheme, accuracy: Accuracy { rounding, significant_digits: count } }
 }
 
-fn is_right(scheme: Scheme, label: Str, input: Int) -> Bool {
+pub fn is_right(scheme: Scheme, label: Str, input: Int) -> Bool {
   faults_of(scheme, label, input) == []
 }
 
-fn only_misleads(scheme: Scheme, label: Str, input: Int) -> Bool {
+pub fn only_misleads(scheme: Scheme, label: Str, input: Int) -> Bool {
   faults_of(scheme, label, input) == [:misleading_precision(input)]
 }
 
