@@ -1,5 +1,5 @@
-// Rounds to significant digits by long division, as a person would, which shares nothing with the
-// package's arithmetic.
+// Rounds to significant digits or to decimals by long division, as a person would, which shares
+// nothing with the package's arithmetic.
 
 import labelcheck { Accuracy, Positive, Rounding, Scheme, SignificantDigits, Unit }
 import ./directions { faults_of }
@@ -36,6 +36,27 @@ pub fn roundings(input: Int, size: Int, count: SignificantDigits, way: Rounding)
     exponent -= 1
   }
 
+  settle(digits, exponent, rest, divisor, sign, way)
+}
+
+// With these, the digits of any Int still fit in an i128.
+pub type Decimals = Int where 0 <= it <= 18
+
+// The same, to that many decimals.
+pub fn decimal_roundings(input: Int, size: Int, decimals: Decimals, way: Rounding) -> List<Number> {
+  amount = i128(input) * input.sign() * 10.pow(decimals)
+  settle(amount / size, -decimals, amount % size, size, input.sign(), way)
+}
+
+// Ends a division whose digits leave rest / divisor over.
+fn settle(
+  digits: i128,
+  exponent: Int,
+  rest: i128,
+  divisor: i128,
+  sign: Int,
+  way: Rounding,
+) -> List<Number> {
   (goes_down, goes_up) = match way {
     :nearest => (rest * 2 <= divisor, rest * 2 >= divisor)
     :toward_zero => (true, false)
@@ -61,15 +82,8 @@ fn Number.label(self) -> Text {
   "{sign}{padded[..point]}.{padded[point..]}"
 }
 
-test "of the numbers near a rounding, just those that long division gives pass" (
-  input: Int,
-  size: Positive,
-  count: SignificantDigits,
-  way: Rounding,
-) {
-  accuracy = Accuracy { rounding: way, significant_digits: count }
+fn expect_just(answers: [Number], input: Int, size: Positive, accuracy: Accuracy) {
   scheme = Scheme { units: [Unit.symbol("", size)], accuracy }
-  answers = roundings(input, size, count, way)
   for answer in answers { expect faults_of(scheme, answer.label(), input) == [] }
 
   // Some of these are a whole step away, and the rest have a digit too many.
@@ -79,4 +93,26 @@ test "of the numbers near a rounding, just those that long division gives pass" 
     expect faults_of(scheme, near.trimmed().label(), input)
       == if is_right { [] } else { [:misleading_precision(input)] }
   }
+}
+
+test "of the numbers near a rounding, just those that long division gives pass" (
+  input: Int,
+  size: Positive,
+  count: SignificantDigits,
+  way: Rounding,
+) {
+  accuracy = Accuracy { rounding: way, significant_digits: count }
+  expect_just(roundings(input, size, count, way), input, size, accuracy)
+}
+
+type Promised = Decimals where it >= 1
+
+test "the same goes for a rounding to trimmed decimals" (
+  input: Int,
+  size: Positive,
+  decimals: Promised,
+  way: Rounding,
+) {
+  accuracy = Accuracy { rounding: way, decimals: u8(decimals) }
+  expect_just(decimal_roundings(input, size, decimals, way), input, size, accuracy)
 }

@@ -314,8 +314,8 @@ fn Promise.rounds_to(self, shown: i128, step: i128, truth: i128) -> Bool {
   }
 }
 
-// Significant digits are for a label of one number, and any zero that ends its decimals has to be
-// borne out too.
+// Any decimals beyond the trimmed ones are zeros. Significant digits are for a label of one number,
+// and any zero that ends its decimals has to be borne out too.
 fn Promise.has_right_digits(
   self,
   ladder: Ladder,
@@ -326,8 +326,10 @@ fn Promise.has_right_digits(
   last = fields[fields.size - 1]
   step = Field { ..last, digits: 1, places: max(last.places, @decimals) }.thousandths(ladder)
   is_borne_out = @rounds_to(shown, step, i128(input) * 1000)
-  count = @significant else return is_borne_out
   rounding = @rounding else return true
+  needed_places = -Number { digits: last.digits, exponent: -last.places }.trimmed().exponent
+  if 0 < @decimals < needed_places { return false }
+  count = @significant else return is_borne_out
   if fields.size > 1 { return is_borne_out }
   if last.places > 0 and last.digits % 10 == 0 and not is_borne_out { return false }
   number = Number {
