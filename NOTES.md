@@ -34,8 +34,8 @@
 ## Other rules
 - A stray label between two probes that agree may go unseen, unless every input is probed.
 - Misleading precision means digits that the input doesn't bear out, such as "1.0 MB" for 1,900,000.
-  Needless digits that are right, as in "5.00 B", pass. Under significant digits, any beyond those
-  promised have to be zeros.
+  Needless digits that are right, as in "5.00 B", pass. Under significant digits, or a rounding to
+  one or more trimmed decimals, any beyond those promised have to be zeros.
 - Negative inputs are allowed, and a sweep starts at 0 by default.
 - With months of 30 days and years of 365, "12 months" is a late rollover only if the unit has a
   limit of 12 or less.

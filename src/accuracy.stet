@@ -6,7 +6,7 @@ import ./quantity { Quantity, shifted }
 import ./significance {
   SignificantDigits, is_significant_rounding, rounds_to_significant, significance_has_no_gap,
 }
-import ./units { Positive }
+import ./units { Numeral, Positive }
 
 // How an input is rounded to the last digit that its label shows, or to its significant digits.
 pub type Rounding =
@@ -24,13 +24,22 @@ pub type Distance = Int where it >= 0
 pub data Accuracy {
   rounding: Rounding? = :nearest,
 
-  // For a formatter that trims zeros. With 2, "1.5 KB" is held to the rounding of "1.50 KB".
+  // For a formatter that trims zeros. With 2, "1.5 KB" is held to the rounding of "1.50 KB", and
+  // "1.234 KB" is wrong. With 0, a label may have any number of decimals.
   decimals: u8 = 0,
   max_error: Distance? = none,
   max_relative_error: Share? = none,  // As a share of the input.
 
   // With 2, "120K" is right for 123,456 and "123K" is wrong. It's for labels of one number.
   significant_digits: SignificantDigits? = none,
+}
+
+// Whether any decimals beyond the trimmed ones are zeros. The number is the label's last.
+pub fn Accuracy.allows_decimals(self, number: Numeral) -> Bool {
+  claim result == @keeps_decimals(number)
+
+  last = number.decimals.bytes.find_last_where(digit => digit != '0') else return true
+  @rounding is none or @decimals == 0 or last < @decimals
 }
 
 // Whether the digits shown are a true rounding of the input. The unit is the label's last.
@@ -90,6 +99,12 @@ fn scaled_error(shown: Quantity, input: Int) -> Integer {
 }
 
 // The promises in a claim's unbounded arithmetic, with each fraction multiplied out.
+
+pub spec fn Accuracy.keeps_decimals(self, number: Numeral) -> Bool {
+  if @rounding is not none and @decimals >= 1 {
+    every at in Int(@decimals)..number.decimals.size { number.decimals.bytes[at] == '0' }
+  }
+}
 
 pub spec fn Accuracy.keeps_rounding(self, shown: Quantity, unit_size: Int, input: Int) -> Bool {
   opaque

@@ -164,7 +164,6 @@ fn own_faults(scheme: Scheme, reading: Reading, run: Run) -> List<Fault> {
 fn accuracy_faults(scheme: Scheme, parts: Parts, reading: Reading, run: Run) -> List<Fault> {
   quantity = reading.quantity
   promise = accuracy_of(scheme, parts, reading)
-  unit_size = scheme.units[parts[parts.size - 1].rank].size
   ends = [run.first, run.last]
   var faults = List<Fault>()
   if ends.first_where(end => not points_to(scheme, reading, run.label, end)) is some(input) {
@@ -175,7 +174,8 @@ fn accuracy_faults(scheme: Scheme, parts: Parts, reading: Reading, run: Run) -> 
     faults.push(:false_bound(input))
   }
 
-  if ends.first_where(end => not promise.allows_digits(quantity, unit_size, end)) is some(input) {
+  if ends.first_where(end => not is_rounding(scheme, promise, parts, quantity, end))
+      is some(input) {
     faults.push(:misleading_precision(input))
   }
 
@@ -197,6 +197,21 @@ fn accuracy_of(scheme: Scheme, parts: Parts, reading: Reading) -> Accuracy {
     promise = scheme.units[parts[0].rank].accuracy else scheme.accuracy
     if parts.size == 1 { promise } else { Accuracy { ..promise, significant_digits: none } }
   }
+}
+
+// Whether the label is a true rounding of the input.
+fn is_rounding(
+  scheme: Scheme,
+  promise: Accuracy,
+  parts: Parts,
+  shown: Quantity,
+  input: Int,
+) -> Bool {
+  claim result == verdicts.is_true_rounding(scheme, promise, parts, shown, input)
+
+  last = parts[parts.size - 1]
+  unit_size = scheme.units[last.rank].size
+  promise.allows_decimals(last.numeral) and promise.allows_digits(shown, unit_size, input)
 }
 
 // Whether the label's direction, or its lack of one, suits the input.

@@ -5,7 +5,7 @@ import ./accuracy { Accuracy, limits_have_no_gap, rounding_has_no_gap }
 import ./faults { Fault }
 import ./framing { Qualifier, Side }
 import ./grammar
-import ./quantity { is_less }
+import ./quantity { Quantity, is_less }
 import ./reading { Part, Parts, Reading, read_label }
 import ./schemes { Scheme }
 import ./sweeping { Run }
@@ -304,11 +304,29 @@ pub spec fn has_false_bound(reading: Reading, input: Int) -> Bool {
   }
 }
 
-// The digits aren't the promised rounding of the input. The label's last unit sets the precision.
 pub spec fn is_misleading(scheme: Scheme, reading: Reading, input: Int) -> Bool {
   reading.shape is :parts(parts)
-    and scheme.units.get(parts[parts.size - 1].rank) is some(unit)
-    and not promise_for(scheme, reading, parts).keeps_rounding(reading.quantity, unit.size, input)
+    and not is_true_rounding(
+      scheme,
+      promise_for(scheme, reading, parts),
+      parts,
+      reading.quantity,
+      input,
+    )
+}
+
+// The digits are the promised rounding of the input. The label's last unit sets the precision.
+pub spec fn is_true_rounding(
+  scheme: Scheme,
+  promise: Accuracy,
+  parts: Parts,
+  shown: Quantity,
+  input: Int,
+) -> Bool {
+  opaque
+  last = parts[parts.size - 1]
+  unit = scheme.units.get(last.rank) else return true
+  promise.keeps_decimals(last.numeral) and promise.keeps_rounding(shown, unit.size, input)
 }
 
 pub spec fn is_inaccurate(scheme: Scheme, reading: Reading, input: Int) -> Bool {
