@@ -6,7 +6,11 @@ import labelcheck {
 }
 import ./directions { faults_of }
 
-fn promising(scheme: Scheme, count: SignificantDigits, rounding: Rounding = :nearest) -> Scheme {
+pub fn promising(
+  scheme: Scheme,
+  count: SignificantDigits,
+  rounding: Rounding = :nearest,
+) -> Scheme {
   Scheme { ..scheme, accuracy: Accuracy { rounding, significant_digits: count } }
 }
 
