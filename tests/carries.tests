@@ -1,7 +1,11 @@
 // Labels such as "1 hour", for a smaller input that would round to "60 minutes".
 
-import labelcheck { Accuracy, Direction, Options, Positive, Qualifier, Scheme, Unit, check }
+import labelcheck {
+  Accuracy, Direction, Options, Positive, Qualifier, Rounding, Scheme, SignificantDigits, Unit,
+  check,
+}
 import ./directions { faults, faults_of }
+import ./division { Decimals, decimal_roundings, roundings }
 import ./significance { is_right, only_misleads, promising }
 
 fn two_digit_times() -> Scheme { promising(Scheme.durations(), 2) }
@@ -96,4 +100,57 @@ test "a run may hold both carries and roundings" {
   expect faults(check(calendar(12), _ => "1 year", Options { from: 360, to: 729 })) == []
   expect faults(check(calendar(12), _ => "1 year", Options { from: 360, to: 730 }))
     == [:misleading_precision(730)]
+}
+
+type Precision = significant(SignificantDigits) | trimmed(Decimals)
+
+fn Precision.accuracy(self, rounding: Rounding) -> Accuracy {
+  match self {
+    :significant(count) => Accuracy { rounding, significant_digits: count }
+    :trimmed(decimals) => Accuracy { rounding, decimals: u8(decimals) }
+  }
+}
+
+// The numbers that long division gives for the input in a unit of this size.
+fn Precision.numbers(self, input: Int, size: Int, way: Rounding) -> List<Text> {
+  answers = match self {
+    :significant(count) => roundings(input, size, count, way)
+    :trimmed(decimals) => decimal_roundings(input, size, decimals, way)
+  }
+
+  answers.map(answer => answer.trimmed().label())
+}
+
+// An input falls short of where its unit ends by this share, which is parts / 10^zeros.
+data Shortfall { parts: Int, zeros: Int } where 0 <= parts <= 100 and 2 <= zeros <= 20
+
+test "every input has a label that passes, and 1 of the next unit passes only if it's right" (
+  sizes: [Positive; 2],
+  limit: Positive?,
+  precision: Precision,
+  way: Rounding,
+  shortfall: Shortfall,
+) {
+  (small, large) = (min(sizes[0], sizes[1]), max(sizes[0], sizes[1]))
+  if small == large { return }
+  scheme = Scheme {
+    units: [Unit { ..Unit.symbol("a", small), limit }, Unit.symbol("b", large)],
+    accuracy: precision.accuracy(way),
+  }
+
+  end = min(i128(limit else large) * small, i128(large - 1))
+  share = end * shortfall.parts / 100 / 10.pow(shortfall.zeros - 2)
+  (sign, one) = each((1, "1"), (-1, "-1"))
+  input = sign * Int(end - share)
+
+  // A formatter may show any of these, or carry if that one is late.
+  var may_carry = false
+  for number in precision.numbers(input, small, way) {
+    found = faults_of(scheme, "{number}a", input)
+    if found == [:late_rollover("a")] { may_carry = true } else { expect found == [] }
+  }
+
+  passes = may_carry or precision.numbers(input, large, way).has(one)
+  expect faults_of(scheme, "{one}b", input)
+    == if passes { [] } else { [:misleading_precision(input)] }
 }

@@ -73,7 +73,7 @@ fn settle(
   answers
 }
 
-fn Number.label(self) -> Text {
+pub fn Number.label(self) -> Text {
   sign = if @digits < 0 { "-" } else { "" }
   digits = "{max(@digits, -@digits)}"
   if @exponent >= 0 { return sign + digits + "0".repeat(@exponent) }

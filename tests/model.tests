@@ -6,7 +6,7 @@ import labelcheck {
   Accuracy, Direction, Fault, Finding, Options, Phrase, Probe, Qualifier, Relation, Rounding, Run,
   Scheme, Share, Side, Untidy,
 }
-import ./division { Number, roundings }
+import ./division { Number, decimal_roundings, roundings }
 import ./labels { Display, Field, Ladder, Minus, Places, Style, scheme_for }
 
 // A sweep covers this many inputs after its first, and can lie anywhere in an Int.
@@ -341,6 +341,40 @@ fn Promise.has_right_digits(
     .any(answer => answer.trimmed() == number.trimmed())
 }
 
+// The label is exactly 1 of its unit, and the input may round to a late number of the unit before.
+fn Promise.is_carry(
+  self,
+  ladder: Ladder,
+  rules: Rules,
+  fields: [Field],
+  shown: i128,
+  input: Int,
+) -> Bool {
+  [field] = fields else return false
+  way = @rounding else return false
+  truth = i128(input) * 1000
+  is_nearer = 0 < truth < shown or shown < truth < 0
+  if field.rank == 0 or field.digits != 10.pow(field.places) or not is_nearer { return false }
+
+  step = Field { ..field, digits: 1 }.thousandths(ladder)
+  if field.places > 0 and not @rounds_to(shown, step, truth) { return false }
+
+  size = ladder.sizes[field.rank - 1]
+  answers = if @significant is some(count) {
+    roundings(input.abs(), size, count, way)
+  } else {
+    decimal_roundings(input.abs(), size, @decimals, way)
+  }
+
+  answers.any(answer => {
+    digits = answer.digits * 10.pow(max(answer.exponent, 0))
+    scale = 10.pow(max(-answer.exponent, 0))
+    limit = rules.units[field.rank - 1]?.limit
+      else return digits * size / scale >= ladder.sizes[field.rank]
+    digits / scale >= limit
+  })
+}
+
 fn Promise.is_close(self, shown: i128, truth: i128) -> Bool {
   error = distance(shown, truth)
   if @max_error is some(most) and error > i128(most) * 1000 { return false }
@@ -457,8 +491,11 @@ fn accuracy_faults(
   }
 
   shown = frame.signed(display.thousandths(ladder))
-  misled =
-    inputs.first_where(input => not promise.has_right_digits(ladder, display.fields, shown, input))
+  misled = inputs.first_where(input => {
+    not promise.has_right_digits(ladder, display.fields, shown, input)
+      and not promise.is_carry(ladder, rules, display.fields, shown, input)
+  })
+
   too_far = inputs.first_where(input => not promise.is_close(shown, i128(input) * 1000))
 
   var faults = List<Fault>()
@@ -573,4 +610,15 @@ test "so does a check that's promised significant digits" (
   // Most labels of this one are right, or nearly.
   careful = Formatter { ..formatter, layout: :one_part, significant: count, wraps_at: none }
   expect_agreement(careful, rules.with_digits(count))
+}
+
+test "so does a check around the point where a unit takes over" (
+  formatter: Formatter,
+  rules: Rules,
+) {
+  window = Window.around_halves(each(-2, 2), each(1, 2))
+  expect_agreement(
+    Formatter { ..formatter, window, layout: :one_part, wraps_at: none },
+    rules.with_digits(rules.promise.significant),
+  )
 }
