@@ -27,9 +27,12 @@
     I'm told. I'm never told so of one that's right, however close or large the numbers.
 13. A scheme with no directions or qualifiers gets the reports that it would get if the package had
     neither, about as fast.
-14. If an input that was probed gets a label that isn't its promised rounding, I'm told.
+14. If an input that was probed gets a label that's neither its promised rounding nor a carry, I'm
+    told.
 15. A scheme that promises no significant digits, and doesn't list a minus sign as a direction, gets
     the reports that it would get if the package had neither, about as fast.
+16. A label that's the promised rounding or a carry, and has any zeros that it shows borne out, never
+    gets misleading precision.
 
 ## Other rules
 - A stray label between two probes that agree may go unseen, unless every input is probed.
@@ -40,6 +43,9 @@
 - With months of 30 days and years of 365, "12 months" is a late rollover only if the unit has a
   limit of 12 or less.
 - A tie may round either way under `:nearest`.
+- Under `:either_way`, a label may carry if rounding up would be late, even if rounding down wouldn't.
+- A carry's zeros are borne out if the input rounds to them at the last digit shown, however many
+  trimmed decimals are promised.
 - The English singular follows only a plain 1, so "1.0 hours" is right and "1.0 hour" is wrong.
 - A label with several parts is as precise as its last, so "1h" may stand for more inputs than "1h 0m".
 - A later part must be less than one of the unit before it, whatever its own limit is.

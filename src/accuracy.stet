@@ -4,7 +4,9 @@
 import big { Integer, power }
 import ./quantity { Quantity, shifted }
 import ./significance {
-  SignificantDigits, is_significant_rounding, rounds_to_significant, significance_has_no_gap,
+  SignificantDigits, is_significant_rounding, may_reach_significant, one_is_significant,
+  significance_reaches_as_far, rounds_as_far_as_significant, rounds_to_significant,
+  significance_has_no_gap,
 }
 import ./units { Numeral, Positive }
 
@@ -76,6 +78,36 @@ internal fn Rounding.allows(self, label: Integer, truth: Integer, step: Integer)
   }
 }
 
+// Whether the amount may round to the goal or beyond it, when it's counted in a unit of that size.
+pub fn Accuracy.rounds_as_far_as(
+  self,
+  goal: Integer,
+  amount: Positive,
+  unit_size: Positive,
+) -> Bool {
+  claim result == @may_reach(goal.value(), amount, unit_size)
+
+  rounding = @rounding else return false
+  if @significant_digits is some(count) {
+    return rounds_as_far_as_significant(rounding, count, goal, amount, unit_size)
+  }
+
+  truth = shifted(Integer.from_int(amount), @decimals)
+  rounding.goes_as_far_as(shifted(goal, @decimals), truth, Integer.from_int(unit_size))
+}
+
+// Whether the truth may round to a whole number of steps that comes to at least the goal.
+internal fn Rounding.goes_as_far_as(self, goal: Integer, truth: Integer, step: Integer) -> Bool {
+  claim if step.value() >= 1 and truth.value() >= 0 {
+    result == @may_reach(goal.value(), truth.value(), step.value())
+  }
+
+  division = truth.div_rem_floor(step) else panic("a step is at least 1")
+  below = truth.sub(division.remainder)
+  proof tries_both_neighbors(self, goal.value(), truth.value(), step.value())
+  [below, below.add(step)].any(label => label.compare(goal) >= 0 and @allows(label, truth, step))
+}
+
 // Whether the label is within max_error and max_relative_error of the input.
 pub fn Accuracy.allows_error(self, shown: Quantity, input: Int) -> Bool {
   claim result == @keeps_limits(shown, input)
@@ -125,6 +157,26 @@ internal spec fn Rounding.keeps(self, label: Int, truth: Int, step: Int) -> Bool
     :toward_zero => -step < excess < step and label.abs() <= truth.abs()
     :away_from_zero => -step < excess < step and label.abs() >= truth.abs()
     :either_way => -step < excess < step
+  }
+}
+
+// An `any` of Ints would only cover 64 bits.
+pub spec data Rounded { amount: Int }
+
+pub spec fn Accuracy.may_reach(self, goal: Int, amount: Int, unit_size: Int) -> Bool {
+  opaque
+  rounding = @rounding else return false
+  if @significant_digits is some(count) {
+    return may_reach_significant(rounding, count, goal, amount, unit_size)
+  }
+
+  scale = power(10, Int(@decimals))
+  rounding.may_reach(goal * scale, amount * scale, unit_size)
+}
+
+internal spec fn Rounding.may_reach(self, goal: Int, truth: Int, step: Int) -> Bool {
+  step >= 1 and any label: Rounded {
+    label.amount >= goal and label.amount.abs() % step == 0 and @keeps(label.amount, truth, step)
   }
 }
 
@@ -179,4 +231,96 @@ pub proof fn limits_have_no_gap(
 
   scale = power(10, shown.places)
   prove first * scale <= input * scale <= last * scale
+}
+
+// Only the whole numbers of steps on either side of the truth can be its rounding.
+internal proof fn tries_both_neighbors(rounding: Rounding, goal: Int, truth: Int, step: Int) {
+  claim if step >= 1 and truth >= 0 {
+    below = truth - truth % step
+    rounding.may_reach(goal, truth, step)
+      == ((below >= goal and rounding.keeps(below, truth, step))
+        or (below + step >= goal and rounding.keeps(below + step, truth, step)))
+  }
+
+  if step >= 1 and truth >= 0 {
+    below = truth - truth % step
+    prove below == truth / step * step
+    index_splits(truth / step, 0, step)
+    index_splits(truth / step + 1, 0, step)
+    shows_reach(rounding, goal, Rounded { amount: below }, truth, step)
+    shows_reach(rounding, goal, Rounded { amount: below + step }, truth, step)
+    prove every label: Rounded {
+      if label.amount.abs() % step == 0 and rounding.keeps(label.amount, truth, step) {
+        label.amount == below or label.amount == below + step
+      }
+    } by {
+      is_a_neighbor(label.amount, truth, step)
+    }
+  }
+}
+
+proof fn shows_reach(rounding: Rounding, goal: Int, label: Rounded, truth: Int, step: Int) {
+  require step >= 1
+  claim if label.amount >= goal
+      and label.amount.abs() % step == 0
+      and rounding.keeps(label.amount, truth, step) {
+    rounding.may_reach(goal, truth, step)
+  }
+}
+
+proof fn is_a_neighbor(label: Int, truth: Int, step: Int) {
+  require step >= 1, truth >= 0, label.abs() % step == 0, -step < label - truth < step
+  claim label == truth - truth % step or label == truth - truth % step + step
+
+  prove label >= 0
+  prove label == label / step * step
+  prove truth / step <= label / step <= truth / step + 1
+}
+
+// An amount may round at least as far as a smaller one may.
+pub proof fn more_reaches_as_far(
+  promise: Accuracy,
+  goal: Int,
+  low: Int,
+  high: Int,
+  unit_size: Int,
+) {
+  require unit_size >= 1, 0 <= low <= high
+  claim if promise.may_reach(goal, low, unit_size) { promise.may_reach(goal, high, unit_size) }
+
+  if promise.rounding is some(rounding) {
+    if promise.significant_digits is some(count) {
+      significance_reaches_as_far(rounding, count, goal, low, high, unit_size)
+    } else {
+      scale = power(10, Int(promise.decimals))
+      steps_reach_as_far(rounding, goal * scale, low * scale, high * scale, unit_size)
+    }
+  }
+}
+
+internal proof fn steps_reach_as_far(
+  rounding: Rounding,
+  goal: Int,
+  low: Int,
+  high: Int,
+  step: Int,
+) {
+  require step >= 1, 0 <= low <= high
+  claim if rounding.may_reach(goal, low, step) { rounding.may_reach(goal, high, step) }
+
+  tries_both_neighbors(rounding, goal, low, step)
+  tries_both_neighbors(rounding, goal, high, step)
+  prove low / step <= high / step
+  prove low - low % step == high - high % step or low - low % step + step <= high - high % step
+}
+
+// Exactly 1 of a unit is the rounding of that unit's size, whatever is promised.
+pub proof fn one_is_exact(promise: Accuracy, shown: Quantity, unit_size: Int, input: Int) {
+  require unit_size >= 1, input.abs() == unit_size
+  require shown.digits.value() == input * power(10, shown.places)
+  claim promise.keeps_rounding(shown, unit_size, input)
+
+  if promise.rounding is some(rounding) and promise.significant_digits is some(count) {
+    one_is_significant(rounding, count, shown, unit_size, input)
+  }
 }

@@ -1,6 +1,7 @@
 // Turns the runs of a sweep into findings.
 
 import ./accuracy { Accuracy }
+import ./carrying { carries }
 import ./faults { Fault }
 import ./framing { Side }
 import ./grammar
@@ -199,7 +200,7 @@ fn accuracy_of(scheme: Scheme, parts: Parts, reading: Reading) -> Accuracy {
   }
 }
 
-// Whether the label is a true rounding of the input.
+// Whether the label is the promised rounding of the input, or a carry.
 fn is_rounding(
   scheme: Scheme,
   promise: Accuracy,
@@ -211,7 +212,8 @@ fn is_rounding(
 
   last = parts[parts.size - 1]
   unit_size = scheme.units[last.rank].size
-  promise.allows_decimals(last.numeral) and promise.allows_digits(shown, unit_size, input)
+  (promise.allows_decimals(last.numeral) and promise.allows_digits(shown, unit_size, input))
+    or (parts.size == 1 and carries(scheme, promise, last.rank, shown, input))
 }
 
 // Whether the label's direction, or its lack of one, suits the input.

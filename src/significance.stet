@@ -1,7 +1,7 @@
 // Rounding to significant digits, where the size of a step depends on the input.
 
 import big { Integer, NatDivision, exponents_add, power }
-import ./accuracy { Accuracy, Rounding }
+import ./accuracy { Accuracy, Rounded, Rounding, steps_reach_as_far, tries_both_neighbors }
 import ./quantity { Quantity, shifted }
 import ./tidiness { has_more_digits }
 import ./units { Positive }
@@ -31,10 +31,40 @@ pub fn rounds_to_significant(
   finest = shifted(Integer.from_int(unit_size), shown.places)
 
   proof has_enough_digits(input, unit_size, power(10, shown.places), count)
-  spare = divide(truth, finest).quotient.decimal().size - count
+  spare = spare_digits(count, truth, finest)
   proof drops_spare_digits(rounding, count, label.value(), truth.value(), finest.value(), spare)
   step = shifted(finest, spare)
   rounding.allows(label, truth, step) and divide(label, step).remainder.is_zero()
+}
+
+// Whether rounding the amount's number of units to that many digits may give the goal or more.
+pub fn rounds_as_far_as_significant(
+  rounding: Rounding,
+  count: SignificantDigits,
+  goal: Integer,
+  amount: Positive,
+  unit_size: Positive,
+) -> Bool {
+  claim result == may_reach_significant(rounding, count, goal.value(), amount, unit_size)
+
+  truth = shifted(Integer.from_int(amount), finest_place)
+  finest = Integer.from_int(unit_size)
+  proof has_enough_digits(amount, unit_size, 1, count)
+  spare = spare_digits(count, truth, finest)
+  spec step = unit_size * power(10, spare)
+  prove every label: Rounded {
+    rounds_to(rounding, count, label.amount, truth.value(), unit_size)
+      == (label.amount.abs() % step == 0 and rounding.keeps(label.amount, truth.value(), step))
+  } by {
+    drops_spare_digits(rounding, count, label.amount, truth.value(), unit_size, spare)
+  }
+
+  rounding.goes_as_far_as(shifted(goal, finest_place), truth, shifted(finest, spare))
+}
+
+// How many more than `count` digits the truth has, in the finest steps.
+fn spare_digits(count: SignificantDigits, truth: Integer, finest: Integer) -> Int {
+  divide(truth, finest).quotient.decimal().size - count
 }
 
 fn divide(amount: Integer, step: Integer) -> NatDivision {
@@ -55,6 +85,23 @@ pub spec fn is_significant_rounding(
   label = shown.digits.value() * power(10, finest_place)
   truth = input * scale * power(10, finest_place)
   rounds_to(rounding, count, label, truth, unit_size * scale)
+}
+
+pub spec fn may_reach_significant(
+  rounding: Rounding,
+  count: Int,
+  goal: Int,
+  amount: Int,
+  unit_size: Int,
+) -> Bool {
+  fine = power(10, finest_place)
+  reaches(rounding, count, goal * fine, amount * fine, unit_size)
+}
+
+spec fn reaches(rounding: Rounding, count: Int, goal: Int, truth: Int, step: Int) -> Bool {
+  any label: Rounded {
+    label.amount >= goal and rounds_to(rounding, count, label.amount, truth, step)
+  }
 }
 
 // The step grows tenfold until the truth has no more than `count` whole digits of it. The label is
@@ -185,6 +232,91 @@ proof fn stays_on_its_side(rounding: Rounding, count: Int, label: Int, truth: In
   }
 
   if truth.abs() >= edge { stays_on_its_side(rounding, count, label, truth, step * 10) }
+}
+
+pub proof fn significance_reaches_as_far(
+  rounding: Rounding,
+  count: Int,
+  goal: Int,
+  low: Int,
+  high: Int,
+  unit_size: Int,
+) {
+  require count >= 1, unit_size >= 1, 0 <= low <= high
+  claim if may_reach_significant(rounding, count, goal, low, unit_size) {
+    may_reach_significant(rounding, count, goal, high, unit_size)
+  }
+
+  fine = power(10, finest_place)
+  reaches_as_far(rounding, count, goal * fine, low * fine, high * fine, unit_size)
+}
+
+proof fn reaches_as_far(rounding: Rounding, count: Int, goal: Int, low: Int, high: Int, step: Int) {
+  require count >= 1, step >= 1, 0 <= low <= high
+  decreases max(high + 1 - step, 0)
+  claim if reaches(rounding, count, goal, low, step) { reaches(rounding, count, goal, high, step) }
+
+  edge = step * power(10, count)
+  reaches_by_step(rounding, count, goal, low, step)
+  reaches_by_step(rounding, count, goal, high, step)
+  if high < edge {
+    steps_reach_as_far(rounding, goal, low, high, step)
+  } else if low >= edge {
+    reaches_as_far(rounding, count, goal, low, high, step * 10)
+  } else {
+    // The edge rounds to itself, and nothing under it rounds further.
+    steps_reach_as_far(rounding, goal, low, edge, step)
+    tries_both_neighbors(rounding, goal, edge, step)
+    index_splits(power(10, count), 0, step)
+    prove if reaches(rounding, count, goal, low, step) { goal <= edge }
+    a_power_is_exact(rounding, count, edge, step * 10, count - 1)
+    top = Rounded { amount: edge }
+    prove rounds_to(rounding, count, top.amount, edge, step * 10)
+    reaches_as_far(rounding, count, goal, edge, high, step * 10)
+  }
+}
+
+proof fn reaches_by_step(rounding: Rounding, count: Int, goal: Int, truth: Int, step: Int) {
+  require step >= 1, truth >= 0
+  claim reaches(rounding, count, goal, truth, step)
+    == if truth < step * power(10, count) {
+      rounding.may_reach(goal, truth, step)
+    } else {
+      reaches(rounding, count, goal, truth, step * 10)
+    }
+}
+
+pub proof fn one_is_significant(
+  rounding: Rounding,
+  count: Int,
+  shown: Quantity,
+  unit_size: Int,
+  input: Int,
+) {
+  require count >= 1, unit_size >= 1, input.abs() == unit_size
+  require shown.digits.value() == input * power(10, shown.places)
+  claim is_significant_rounding(rounding, count, shown, unit_size, input)
+
+  scale = power(10, shown.places)
+  a_power_is_exact(
+    rounding,
+    count,
+    input * scale * power(10, finest_place),
+    unit_size * scale,
+    finest_place,
+  )
+}
+
+// A power of ten has one significant digit, so it rounds to itself.
+proof fn a_power_is_exact(rounding: Rounding, count: Int, truth: Int, step: Int, zeros: Int) {
+  require count >= 1, step >= 1, zeros >= 0, truth.abs() == step * power(10, zeros)
+  decreases zeros
+  claim rounds_to(rounding, count, truth, truth, step)
+
+  index_splits(power(10, zeros), 0, step)
+  if zeros > 0 {
+    a_power_is_exact(rounding, count, truth, step * 10, zeros - 1)
+  }
 }
 
 // These are about the harm, in terms of the amount that a person would take from the label.

@@ -1,7 +1,8 @@
 // When a label deserves each fault, defined without the code that judges it. None of this runs.
 
 import big { power }
-import ./accuracy { Accuracy, limits_have_no_gap, rounding_has_no_gap }
+import ./accuracy { Accuracy, limits_have_no_gap, one_is_exact, rounding_has_no_gap }
+import ./carrying { is_carry, nearer_inputs_carry }
 import ./faults { Fault }
 import ./framing { Qualifier, Side }
 import ./grammar
@@ -198,8 +199,12 @@ pub spec fn has_faults_of_part(scheme: Scheme, parts: [Part], at: Int, faults: [
 spec fn is_late(scheme: Scheme, parts: [Part], at: Int) -> Bool {
   part = parts.get(at) else return false
   if parts.get(at - 1) is some(previous) and fills_unit(scheme, part, previous.rank) { return true }
-  limit = scheme.units.get(part.rank)?.limit else return fills_unit(scheme, part, part.rank + 1)
-  part_reaches(scheme, part, limit * scheme.units[part.rank].size)
+  late_from(scheme, part.rank) is some(amount) and part_reaches(scheme, part, amount)
+}
+
+pub spec fn late_from(scheme: Scheme, rank: Int) -> Int? {
+  limit = scheme.units.get(rank)?.limit else return scheme.units.get(rank + 1)?.size
+  limit * scheme.units[rank].size
 }
 
 spec fn is_early(scheme: Scheme, parts: [Part]) -> Bool {
@@ -315,7 +320,8 @@ pub spec fn is_misleading(scheme: Scheme, reading: Reading, input: Int) -> Bool 
     )
 }
 
-// The digits are the promised rounding of the input. The label's last unit sets the precision.
+// The digits are the promised rounding of the input, or a carry. The label's last unit sets the
+// precision.
 pub spec fn is_true_rounding(
   scheme: Scheme,
   promise: Accuracy,
@@ -326,7 +332,8 @@ pub spec fn is_true_rounding(
   opaque
   last = parts[parts.size - 1]
   unit = scheme.units.get(last.rank) else return true
-  promise.keeps_decimals(last.numeral) and promise.keeps_rounding(shown, unit.size, input)
+  (promise.keeps_decimals(last.numeral) and promise.keeps_rounding(shown, unit.size, input))
+    or (parts.size == 1 and is_carry(scheme, promise, last.rank, shown, input))
 }
 
 pub spec fn is_inaccurate(scheme: Scheme, reading: Reading, input: Int) -> Bool {
@@ -379,13 +386,61 @@ proof fn ends_stand_for_one(scheme: Scheme, reading: Reading, run: Run, input: I
   if reading.shape is :parts(parts) {
     shown = reading.quantity
     promise = promise_for(scheme, reading, parts)
-    unit_size = scheme.units[parts[parts.size - 1].rank].size
 
     // No label shows part of a step, which rounding_has_no_gap requires.
     grammar.is_zero_or_a_step(scheme, parts, shown.digits.value().abs(), shown.places)
 
     // A promise that's kept at both ends is kept between them.
-    rounding_has_no_gap(promise, shown, unit_size, run.first, input, run.last)
+    true_roundings_have_no_gap(scheme, promise, parts, shown, run.first, input, run.last)
     limits_have_no_gap(promise, shown, run.first, input, run.last)
+  }
+}
+
+proof fn true_roundings_have_no_gap(
+  scheme: Scheme,
+  promise: Accuracy,
+  parts: Parts,
+  shown: Quantity,
+  first: Int,
+  input: Int,
+  last: Int,
+) {
+  spec rank = parts[parts.size - 1].rank
+
+  require rank < scheme.units.size, first <= input <= last
+  require shown.digits.value() == 0 or shown.digits.value().abs() >= scheme.units[rank].size
+
+  claim if is_true_rounding(scheme, promise, parts, shown, first)
+      and is_true_rounding(scheme, promise, parts, shown, last) {
+    is_true_rounding(scheme, promise, parts, shown, input)
+  }
+
+  size = scheme.units[rank].size
+  rounding_has_no_gap(promise, shown, size, first, input, last)
+
+  // The carries and the roundings meet at the input that the label shows exactly.
+  first_carries = is_carry(scheme, promise, rank, shown, first)
+  last_carries = is_carry(scheme, promise, rank, shown, last)
+  if first_carries or last_carries {
+    exact = if shown.digits.value() < 0 { -size } else { size }
+    prove shown.digits.value() == exact * power(10, shown.places)
+    prove if first_carries { 0 < first < exact or exact < first < 0 }
+    prove if last_carries { 0 < last < exact or exact < last < 0 }
+    one_is_exact(promise, shown, size, exact)
+    if first_carries and 0 < input < exact {
+      nearer_inputs_carry(scheme, promise, rank, shown, first, input)
+    }
+
+    if last_carries and exact < input < 0 {
+      nearer_inputs_carry(scheme, promise, rank, shown, last, input)
+    }
+
+    if input <= exact {
+      rounding_has_no_gap(promise, shown, size, first, input, exact)
+    }
+
+    if input >= exact {
+      rounding_has_no_gap(promise, shown, size, exact, input, last)
+    }
   }
 }

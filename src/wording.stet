@@ -15,7 +15,7 @@ pub fn wording_faults(scheme: Scheme, parts: [Part]) -> List<Fault> {
   for at, part in parts {
     invariant every done in 0..at { verdicts.has_faults_of_part(scheme, parts, done, found) }
 
-    should_carry = at > 0 and reaches(scheme, part, 1, parts[at - 1].rank)
+    should_carry = at > 0 and fills_unit(scheme, part, parts[at - 1].rank)
     if should_carry or is_over_limit(scheme, part) {
       found.push(:late_rollover(unit_name(scheme, part)))
     }
@@ -31,22 +31,32 @@ pub fn wording_faults(scheme: Scheme, parts: [Part]) -> List<Fault> {
   found
 }
 
-fn is_over_limit(scheme: Scheme, part: Part) -> Bool {
-  if scheme.units[part.rank].limit is some(limit) { return reaches(scheme, part, limit, part.rank) }
-  part.rank + 1 < scheme.units.size and reaches(scheme, part, 1, part.rank + 1)
+// The least amount that's a late rollover in the unit with that rank, if any is.
+pub fn rollover_point(scheme: Scheme, rank: Size) -> i128? {
+  claim result == verdicts.late_from(scheme, rank)
+
+  unit = scheme.units[rank]
+  if unit.limit is some(limit) { return i128(limit) * unit.size }
+  next = try scheme.units.get(rank + 1)
+  i128(next.size)
 }
 
-// Whether the part amounts to at least this many of the unit with that rank.
-fn reaches(scheme: Scheme, part: Part, count: Int, rank: Size) -> Bool {
-  claim rank < scheme.units.size
-    and result == verdicts.part_reaches(scheme, part, count * scheme.units[rank].size)
+fn is_over_limit(scheme: Scheme, part: Part) -> Bool {
+  rollover_point(scheme, part.rank) is some(amount) and reaches(scheme, part, amount)
+}
 
-  threshold = Quantity { digits: Integer.from_int(count).mul_int(scheme.units[rank].size) }
-  not part.amount(scheme).is_less_than(threshold)
+fn fills_unit(scheme: Scheme, part: Part, rank: Size) -> Bool {
+  reaches(scheme, part, scheme.units[rank].size)
+}
+
+fn reaches(scheme: Scheme, part: Part, amount: i128) -> Bool {
+  claim result == verdicts.part_reaches(scheme, part, amount)
+
+  not part.amount(scheme).is_less_than(Quantity { digits: Integer.from_i128(amount) })
 }
 
 fn is_early(scheme: Scheme, part: Part) -> Bool {
-  not scheme.allows_under_one and part.rank > 0 and not reaches(scheme, part, 1, part.rank)
+  not scheme.allows_under_one and part.rank > 0 and not fills_unit(scheme, part, part.rank)
 }
 
 fn has_right_form(scheme: Scheme, part: Part) -> Bool {

@@ -72,6 +72,13 @@ test "1 year cures 12 months" {
   expect faults_of(calendar(12), "12 months", 360) == [:late_rollover("months")]
 }
 
+test "a limit can take a carry further off than its digits would allow" {
+  var scheme = two_digit_times()
+  scheme.units[1].limit = 45
+  expect is_right(scheme, "1 hour", 2670)
+  expect only_misleads(scheme, "1 hour", 2669)
+}
+
 test "nothing carries that wouldn't be late" {
   expect only_misleads(calendar(each(none, 13)), "1 year", 360)
 
