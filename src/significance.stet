@@ -351,6 +351,32 @@ pub proof fn a_rounding_never_misleads(
   }
 }
 
+// The same goes for anything between an amount and its rounding.
+pub proof fn a_reached_goal_is_close(
+  rounding: Rounding,
+  count: Int,
+  goal: Int,
+  amount: Int,
+  unit_size: Int,
+) {
+  require 1 <= count <= 20, 1 <= unit_size <= Int.max_value(), 1 <= amount <= goal
+  claim if may_reach_significant(rounding, count, goal, amount, unit_size) {
+    (goal - amount) * power(10, count - 1) < amount
+  }
+
+  fine = power(10, finest_place)
+  has_enough_digits(amount, unit_size, 1, count)
+  prove every label: Rounded {
+    if label.amount >= goal * fine
+        and rounds_to(rounding, count, label.amount, amount * fine, unit_size) {
+      (goal - amount) * power(10, count - 1) < amount
+    }
+  } by {
+    stays_close(rounding, count, label.amount, amount * fine, unit_size)
+    mul_monotonic((goal - amount) * fine, label.amount - amount * fine, power(10, count - 1))
+  }
+}
+
 proof fn stays_close(rounding: Rounding, count: Int, label: Int, truth: Int, step: Int) {
   require count >= 1, step >= 1, truth.abs() >= step * power(10, count - 1)
   decreases max(truth.abs() + 1 - step, 0)

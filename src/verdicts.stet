@@ -2,13 +2,14 @@
 
 import big { power }
 import ./accuracy { Accuracy, limits_have_no_gap, one_is_exact, rounding_has_no_gap }
-import ./carrying { is_carry, nearer_inputs_carry }
+import ./carrying { a_carry_never_misleads, is_carry, nearer_inputs_carry }
 import ./faults { Fault }
 import ./framing { Qualifier, Side }
 import ./grammar
 import ./quantity { Quantity, is_less }
 import ./reading { Part, Parts, Reading, read_label }
 import ./schemes { Scheme }
+import ./significance { a_rounding_never_misleads }
 import ./sweeping { Run }
 import ./tidiness { Untidy }
 
@@ -55,7 +56,7 @@ pub proof fn no_framing_adds_no_fault(scheme: Scheme, label: Str, other: Str, in
   }
 }
 
-// These three are about the harm, in terms of the signed quantity that a person would take from the
+// These are about the harm, in terms of the signed quantity that a person would take from the
 // label, and not of the rules.
 
 // A label with a direction never passes if it's across zero from its input, and is never blamed if
@@ -98,6 +99,39 @@ pub proof fn a_bound_never_misleads(scheme: Scheme, label: Str, input: Int) {
       } else {
         (excess > 0) == (bound.means is :at_least | :more_than)
       }
+  }
+}
+
+// Under significant digits, a label of one number that passes is zero only for 0, and otherwise on
+// its input's side of zero. It's off by less than one part in 10^(count - 1), unless it's a carry
+// from a unit that has a limit of its own.
+pub proof fn a_true_rounding_is_close(
+  scheme: Scheme,
+  promise: Accuracy,
+  parts: Parts,
+  shown: Quantity,
+  input: Int,
+) {
+  require parts.size == 1, parts[0].rank < scheme.units.size, promise.rounding is not none
+
+  spec rank = parts[0].rank
+  spec digits = shown.digits.value()
+  spec truth = input * power(10, shown.places)
+  spec is_excused =
+    is_carry(scheme, promise, rank, shown, input) and scheme.units.get(rank - 1)?.limit is not none
+
+  claim if promise.significant_digits is some(count)
+      and is_true_rounding(scheme, promise, parts, shown, input) {
+    (digits < 0) == (input < 0)
+      and (digits == 0) == (input == 0)
+      and if input != 0 and not is_excused {
+        (digits - truth).abs() * power(10, count - 1) < truth.abs()
+      }
+  }
+
+  if promise.rounding is some(rounding) and promise.significant_digits is some(count) {
+    a_rounding_never_misleads(rounding, count, shown, scheme.units[rank].size, input)
+    a_carry_never_misleads(scheme, promise, rank, shown, input)
   }
 }
 
