@@ -200,17 +200,29 @@ test "only the sign that's listed counts, by itself and as a negative direction"
   expect faults_of(counts_with([ago, other]), "-5", -5) == [:wrong_direction(-5)]
 }
 
-test "the label has to start with the sign, and have one of its own" {
-  var scheme = counts_with([minus])
+fn rough_counts_with(take directions: List<Direction>) -> Scheme {
+  var scheme = counts_with(directions)
   scheme.qualifiers = [
     Qualifier { before: "about ", means: :about },
     Qualifier { after: " or so", means: :about },
     Qualifier { before: "->", means: :about },
   ]
 
-  expect faults_of(scheme, each("-about 5", "-5 or so"), -5) == []
-  expect faults_of(scheme, "about -5", -5) == [:wrong_direction(-5)]
+  scheme
+}
+
+test "a listed minus sign points the negative way inside a qualifier too" {
+  scheme = rough_counts_with([plus, minus])
+  expect faults_of(scheme, each("about -5", "-about 5", "-5 or so", "->-5"), -5) == []
+  expect faults_of(scheme, "about -5", 5) == [:wrong_direction(5), :misleading_precision(5)]
+  expect faults_of(scheme, "about \u{2212}5", -5) == [:wrong_direction(-5)]
+  expect faults_of(scheme, "about +5", 5) is [:unreadable(_)]
+}
+
+test "a sign that's only part of a qualifier doesn't count" {
+  scheme = rough_counts_with([minus])
   expect faults_of(scheme, "->5", 5) == []
+  expect faults_of(scheme, "->\u{2212}5", -5) == [:wrong_direction(-5)]
 }
 
 test "a phrase never has a wrong direction" {
