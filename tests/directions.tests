@@ -4,6 +4,7 @@ import labelcheck {
   Accuracy, BadScheme, Direction, Fault, Finding, Options, Phrase, Qualifier, Quantity, Report, Run,
   Scheme, Unit, Unreadable, check, read_label,
 }
+import ./labels { Minus }
 
 pub fn time_scheme() -> Scheme {
   Scheme {
@@ -223,6 +224,28 @@ test "a sign that's only part of a qualifier doesn't count" {
   scheme = rough_counts_with([minus])
   expect faults_of(scheme, "->5", 5) == []
   expect faults_of(scheme, "->\u{2212}5", -5) == [:wrong_direction(-5)]
+}
+
+// Texts for a qualifier, some of which look like a sign.
+const asides: List<Text> = ["", "about ", "~", "->", "\u{2212}>", "~-", " -"]
+
+test "the texts of about never change the faults of a signed number" (
+  number: u8,
+  input: i8,
+  lists_plus: Bool,
+  listed: List<Minus>,
+) {
+  var scheme = counts_with(if lists_plus { [plus] } else { [] })
+  for sign in Set.of(listed) {
+    scheme.directions.push(Direction { ..minus, before: sign.sign })
+  }
+
+  about = Qualifier { before: asides[each(0..asides.size)], after: each("!", "-"), means: :about }
+  scheme.qualifiers = [about]
+
+  label = each("", "-", "\u{2212}") + "{number}"
+  expect faults_of(scheme, about.before + label + about.after, input)
+    == faults_of(scheme, label, input)
 }
 
 test "a phrase never has a wrong direction" {

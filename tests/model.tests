@@ -466,7 +466,10 @@ fn frame_faults(
   framing = formatter.framing else return []
   var listed = framing.sides(), pointing = frame
   if framing.listed_minus is not none { listed.push(:negative) }
-  if formatter.starts_with_listed_minus(inputs[0]) { pointing.side = :negative }
+  if display.is_negative and framing.listed_minus == formatter.style.minus {
+    pointing.side = :negative
+  }
+
   inside = display.thousandths(formatter.ladder)
   misdirected = inputs.first_where(input => pointing.points_away(listed, inside, input))
   outside = inputs.first_where(input => not frame.is_true_of(inside, input))
