@@ -1,9 +1,7 @@
 # Notes
 
 ## Open questions
-- Should "about -5" point the negative way, in a scheme that lists "-…"? Only a label that starts
-  with its minus sign does, so this one has a wrong direction, and "-about 5" doesn't. That follows
-  the ticket's words, and a direction stands outside a qualifier everywhere else.
+None.
 
 ## Rules that must always hold
 1. A transition that I'm shown is real: its two inputs are adjacent, and my formatter gives them the
@@ -77,5 +75,3 @@
 - A scheme's own accuracy can get it refused, even if every unit has another.
 - A label that points the negative way by its minus sign does so even if it reads as zero, so "-0K"
   for 5 has a wrong direction, as "0 minutes ago" has.
-- A label with no minus sign of its own doesn't point the negative way just because its qualifier
-  starts with "-", as in "->5". It reads as positive, and rule 12 forbids blaming one that's right.

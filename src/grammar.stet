@@ -66,7 +66,7 @@ pub spec fn fits(
   opaque
   bare = bare_meaning(scheme, inside) else return false
   (if bare.shape is :phrase(_) { direction is none and qualifier is none })
-    and if bare.has_minus {
+    and if bare.has_minus() {
       direction is none and (qualifier is none or qualifier?.means == :about)
     }
 }
@@ -78,7 +78,7 @@ pub spec fn reads_as_inside(scheme: Scheme, reading: Reading, inside: Str) -> Bo
   fits(scheme, inside, reading.direction, reading.qualifier)
     and is_spelled_by(scheme, bare, inside)
     and identical(reading.shape, bare.shape)
-    and reading.has_minus == bare.has_minus
+    and reading.minus == bare.minus
     and reading.quantity.places == bare.quantity.places
     and reading.quantity.digits.value() == sign_of_direction(reading) * bare.quantity.digits.value()
 }
@@ -99,7 +99,7 @@ pub spec fn is_spelled_by(scheme: Scheme, reading: Reading, label: [u8]) -> Bool
     :phrase(phrase) => scheme.phrases.has(phrase) and phrase.label == label
     :parts(parts) => (every phrase in scheme.phrases { phrase.label != label })
       and spells(scheme, label[sign_size(label)..], parts)
-      and reading.has_minus == (sign_size(label) > 0)
+      and reading.minus == label[..sign_size(label)]
       and if sign_size(label) > 0 { digits <= 0 } else { digits >= 0 }
   }
 }

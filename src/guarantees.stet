@@ -126,7 +126,7 @@ spec fn flags_every_broken_promise(scheme: Scheme, report: Report) -> Bool {
 spec fn flags_broken_promises(scheme: Scheme, report: Report, input: Int, label: Str) -> Bool {
   opaque
   reading = meaning(scheme, label) else return true
-  (if has_wrong_direction(scheme, reading, label, input) {
+  (if has_wrong_direction(scheme, reading, input) {
     any finding in report.findings {
       is_about(finding, input, label) and finding.faults.any(fault => fault is :wrong_direction(_))
     }

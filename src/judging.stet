@@ -3,11 +3,11 @@
 import ./accuracy { Accuracy }
 import ./carrying { carries }
 import ./faults { Fault }
-import ./framing { Side }
+import ./framing { Direction, Side }
 import ./grammar
 import ./quantity { Quantity }
 import ./quoting { quoted }
-import ./reading { Parts, Reading, minus_signs, read_label }
+import ./reading { Parts, Reading, read_label }
 import ./schemes { Scheme }
 import ./sweeping { Probe, Run, are_in_order }
 import ./tidiness { Untidy, untidy_faults }
@@ -167,7 +167,7 @@ fn accuracy_faults(scheme: Scheme, parts: Parts, reading: Reading, run: Run) -> 
   promise = accuracy_of(scheme, parts, reading)
   ends = [run.first, run.last]
   var faults = List<Fault>()
-  if ends.first_where(end => not points_to(scheme, reading, run.label, end)) is some(input) {
+  if ends.first_where(end => not points_to(scheme, reading, end)) is some(input) {
     faults.push(:wrong_direction(input))
   }
 
@@ -217,28 +217,24 @@ fn is_rounding(
 }
 
 // Whether the label's direction, or its lack of one, suits the input.
-fn points_to(scheme: Scheme, reading: Reading, label: Str, input: Int) -> Bool {
+fn points_to(scheme: Scheme, reading: Reading, input: Int) -> Bool {
   claim if reading.shape is :parts(_) {
-    result == not verdicts.has_wrong_direction(scheme, reading, label, input)
+    result == not verdicts.has_wrong_direction(scheme, reading, input)
   }
 
   if input == 0 { return true }
   side: Side = if input < 0 { :negative } else { :positive }
   if reading.direction is some(direction) { return direction.side == side }
-  if reading.has_minus and starts_with_listed_minus(scheme, label) { return side is :negative }
+  if is_minus_listed(scheme, reading) { return side is :negative }
   reading.quantity.digits.is_zero() or scheme.directions.all(direction => direction.side != side)
 }
 
 // "-5" reads with no direction, since that's tried first, even if the scheme lists "-…" as one.
-fn starts_with_listed_minus(scheme: Scheme, label: Str) -> Bool {
-  claim result == verdicts.has_listed_minus(scheme, label)
+fn is_minus_listed(scheme: Scheme, reading: Reading) -> Bool {
+  claim result == verdicts.has_listed_minus(scheme, reading)
 
-  scheme.directions.any(direction => {
-    direction.side is :negative
-      and direction.after.is_empty()
-      and minus_signs.has(direction.before)
-      and label.starts_with(direction.before)
-  })
+  reading.has_minus()
+    and scheme.directions.has(Direction { before: reading.minus, side: :negative })
 }
 
 // Whether the label's bound, if it has one, is true of the input.

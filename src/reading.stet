@@ -26,11 +26,12 @@ pub type Shape = parts(Parts) | phrase(Phrase)
 pub data Reading {
   quantity: Quantity,
   shape: Shape,
-  has_minus: Bool = false,
+  minus: Text = "",  // The sign of its own number, inside any qualifier.
   direction: Direction? = none,
   qualifier: Qualifier? = none,
 }
 
+pub fn Reading.has_minus(self) -> Bool { not @minus.is_empty() }
 pub fn Reading.is_negated(self) -> Bool { @direction?.side == :negative }
 pub fn Reading.is_bound(self) -> Bool { @qualifier is some(qualifier) and qualifier.is_bound() }
 
@@ -60,7 +61,7 @@ pub Unreadable is Shown {
 }
 
 // Formatters that follow a locale use a true minus sign.
-pub const minus_signs: List<Text> = ["-", "\u{2212}"]
+const minus_signs: List<Text> = ["-", "\u{2212}"]
 const no_separator: List<Text> = [""]
 
 // Tries no direction and then each in order. If all fail, the reason is from the last that fit.
@@ -111,7 +112,7 @@ fn read_inside(scheme: Scheme, text: Str, direction: Direction?, qualifier: Qual
   var reading = Reading { ..read_bare(scheme, text), direction, qualifier }
   if direction is none and qualifier is none { return reading }
   if reading.shape is :phrase(_) { fail :phrase_inside }
-  if reading.has_minus and (direction is not none or reading.is_bound()) { fail :minus_inside }
+  if reading.has_minus() and (direction is not none or reading.is_bound()) { fail :minus_inside }
   if reading.is_negated() { reading.quantity.digits = reading.quantity.digits.neg() }
   reading
 }
@@ -130,9 +131,9 @@ pub fn read_bare(scheme: Scheme, label: Str) -> Reading fails Unreadable {
   prove unsigned == label[grammar.sign_size(label)..]
   parts = read_unsigned(scheme, unsigned)
   var quantity = total(scheme, parts)
-  has_minus = unsigned.size < label.size
-  if has_minus { quantity.digits = quantity.digits.neg() }
-  Reading { quantity, shape: :parts(parts), has_minus }
+  minus = label[..label.size - unsigned.size]
+  if not minus.is_empty() { quantity.digits = quantity.digits.neg() }
+  Reading { quantity, shape: :parts(parts), minus }
 }
 
 fn read_unsigned(scheme: Scheme, text: Str) -> List<Part> fails Unreadable {

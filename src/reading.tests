@@ -21,8 +21,8 @@ test "parts add up, and a sign covers them all" {
 }
 
 test "a reading keeps the sign of a zero, and which numbers were grouped" {
-  expect read_label(Scheme.counts(), each("-0", "\u{2212}0")).has_minus
-  expect not read_label(Scheme.counts(), "0").has_minus
+  expect read_label(Scheme.counts(), each("-0", "\u{2212}0")).has_minus()
+  expect not read_label(Scheme.counts(), "0").has_minus()
 
   timer = Scheme { ..Scheme.durations(), clock_ends_in: "seconds" }
   reading = read_label(timer, each("1,000 minutes 1000 seconds", "1,000:1000"))

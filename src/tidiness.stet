@@ -37,7 +37,7 @@ fn Untidy.applies_to(self, scheme: Scheme, reading: Reading) -> Bool {
   :parts(parts) = reading.shape else return false
   match self {
     :clock_padding => parts[1..].any(part => part.word is none and not fits_field(scheme, part))
-    :minus_zero => reading.has_minus and reading.quantity.digits.is_zero()
+    :minus_zero => reading.has_minus() and reading.quantity.digits.is_zero()
     :zero_group => parts.any(part => part.is_grouped and part.numeral.whole.starts_with("0"))
   }
 }

@@ -33,7 +33,7 @@ pub proof fn framing_keeps_the_meaning(scheme: Scheme, label: Str) {
         and reading.qualifier is none
         and reading.quantity == bare.quantity
         and identical(reading.shape, bare.shape)
-        and reading.has_minus == bare.has_minus
+        and reading.minus == bare.minus
     }
   }
 
@@ -48,7 +48,7 @@ pub proof fn framing_keeps_the_meaning(scheme: Scheme, label: Str) {
 pub proof fn no_framing_adds_no_fault(scheme: Scheme, label: Str, other: Str, input: Int) {
   require scheme.directions.size == 0, scheme.qualifiers.size == 0
   claim if meaning(scheme, label) is some(a) {
-    not has_wrong_direction(scheme, a, label, input)
+    not has_wrong_direction(scheme, a, input)
       and not has_false_bound(a, input)
       and if meaning(scheme, other) is some(b) {
         counts_as_less(a, b) == is_less(a.quantity, b.quantity)
@@ -64,20 +64,21 @@ pub proof fn no_framing_adds_no_fault(scheme: Scheme, label: Str, other: Str, in
 pub proof fn a_direction_never_misleads(scheme: Scheme, label: Str, input: Int) {
   claim if meaning(scheme, label) is some(reading) and reading.direction is not none {
     agreement = reading.quantity.digits.value() * input
-    (if agreement < 0 { has_wrong_direction(scheme, reading, label, input) })
-      and if agreement > 0 { not has_wrong_direction(scheme, reading, label, input) }
+    (if agreement < 0 { has_wrong_direction(scheme, reading, input) })
+      and if agreement > 0 { not has_wrong_direction(scheme, reading, input) }
   }
 }
 
-// A negative label that starts with a listed minus sign is blamed for just the positive inputs. A
-// positive label is never blamed for one, unless the scheme has a positive direction to give it.
+// A negative label whose own minus sign is listed is blamed for just the positive inputs, whatever
+// qualifier it has. A positive label is never blamed for one, unless the scheme has a positive
+// direction to give it.
 pub proof fn a_listed_minus_never_misleads(scheme: Scheme, label: Str, input: Int) {
   claim if meaning(scheme, label) is some(reading)
       and reading.shape is :parts(_)
       and reading.direction is none {
     digits = reading.quantity.digits.value()
-    is_blamed = has_wrong_direction(scheme, reading, label, input)
-    (if digits < 0 and has_listed_minus(scheme, label) { is_blamed == (input > 0) })
+    is_blamed = has_wrong_direction(scheme, reading, input)
+    (if digits < 0 and has_listed_minus(scheme, reading) { is_blamed == (input > 0) })
       and if digits > 0 and input > 0 and is_blamed {
         any direction in scheme.directions { direction.side == :positive }
       }
@@ -149,8 +150,7 @@ pub spec fn is_deserved(scheme: Scheme, run: Run, fault: Fault) -> Bool {
 pub spec fn is_own_fault(scheme: Scheme, reading: Reading, run: Run, fault: Fault) -> Bool {
   ends = [run.first, run.last]
   match fault {
-    :wrong_direction(input) =>
-      ends.has(input) and has_wrong_direction(scheme, reading, run.label, input)
+    :wrong_direction(input) => ends.has(input) and has_wrong_direction(scheme, reading, input)
     :false_bound(input) => ends.has(input) and has_false_bound(reading, input)
     :misleading_precision(input) => ends.has(input) and is_misleading(scheme, reading, input)
     :inaccurate(input) => ends.has(input) and is_inaccurate(scheme, reading, input)
@@ -176,7 +176,7 @@ pub spec fn has_untidy_faults(scheme: Scheme, reading: Reading, faults: [Fault])
 
 spec fn has_accuracy_faults(scheme: Scheme, reading: Reading, run: Run, faults: [Fault]) -> Bool {
   every input in run.first..=run.last {
-    (if has_wrong_direction(scheme, reading, run.label, input) {
+    (if has_wrong_direction(scheme, reading, input) {
       faults.any(fault => fault is :wrong_direction(_))
     })
       and (if has_false_bound(reading, input) { faults.any(fault => fault is :false_bound(_)) })
@@ -271,7 +271,7 @@ spec fn names(scheme: Scheme, word: [u8], part: Part) -> Bool {
 pub spec fn is_untidy(scheme: Scheme, reading: Reading, kind: Untidy) -> Bool {
   not scheme.allows_untidy.has(kind) and reading.shape is :parts(parts) and match kind {
     :clock_padding => any at in 1..parts.size { is_badly_padded(scheme, parts[at]) }
-    :minus_zero => reading.has_minus and reading.quantity.digits.value() == 0
+    :minus_zero => reading.has_minus() and reading.quantity.digits.value() == 0
     :zero_group => any part in parts { part.is_grouped and part.numeral.whole.starts_with("0") }
   }
 }
@@ -295,12 +295,12 @@ pub spec fn is_wider_than(scheme: Scheme, rank: Int, digits: Int) -> Bool {
 
 // The label points to the other side, or it leaves out a direction that the scheme has for the
 // input.
-pub spec fn has_wrong_direction(scheme: Scheme, reading: Reading, label: Str, input: Int) -> Bool {
+pub spec fn has_wrong_direction(scheme: Scheme, reading: Reading, input: Int) -> Bool {
   input != 0
     and reading.shape is :parts(_)
     and if reading.direction is some(direction) {
       not is_on_side(input, direction.side)
-    } else if reading.has_minus and has_listed_minus(scheme, label) {
+    } else if has_listed_minus(scheme, reading) {
       not is_on_side(input, :negative)
     } else {
       reading.quantity.digits.value() != 0
@@ -308,16 +308,12 @@ pub spec fn has_wrong_direction(scheme: Scheme, reading: Reading, label: Str, in
     }
 }
 
-// The label starts with a minus sign, and the scheme lists just that sign as a negative direction.
-pub spec fn has_listed_minus(scheme: Scheme, label: Str) -> Bool {
+// The label's own number has a minus sign, and the scheme lists just that sign as a negative
+// direction.
+pub spec fn has_listed_minus(scheme: Scheme, reading: Reading) -> Bool {
   opaque
-  (label.starts_with("-") and lists_as_negative(scheme, "-"))
-    or (label.starts_with("\u{2212}") and lists_as_negative(scheme, "\u{2212}"))
-}
-
-spec fn lists_as_negative(scheme: Scheme, sign: [u8]) -> Bool {
-  any direction in scheme.directions {
-    direction.before == sign and direction.after == "" and direction.side == :negative
+  reading.has_minus() and any direction in scheme.directions {
+    direction.before == reading.minus and direction.after == "" and direction.side == :negative
   }
 }
 
@@ -398,9 +394,9 @@ pub proof fn ends_stand_for_the_run(scheme: Scheme, reading: Reading, run: Run) 
 
 // Any promise that the label breaks at this input, it also breaks at an end of the run.
 spec fn ends_stand_for(scheme: Scheme, reading: Reading, run: Run, input: Int) -> Bool {
-  (if has_wrong_direction(scheme, reading, run.label, input) {
-    has_wrong_direction(scheme, reading, run.label, run.first)
-      or has_wrong_direction(scheme, reading, run.label, run.last)
+  (if has_wrong_direction(scheme, reading, input) {
+    has_wrong_direction(scheme, reading, run.first)
+      or has_wrong_direction(scheme, reading, run.last)
   })
     and (if has_false_bound(reading, input) {
       has_false_bound(reading, run.first) or has_false_bound(reading, run.last)
