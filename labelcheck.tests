@@ -67,6 +67,16 @@ test "a sweep that stops short fails, and keeps what it found at the boundaries"
   expect not Report { ..report, findings: [] }.is_clean()
 }
 
+test "a sweep that stops short says that it never came near zero" {
+  scheme = Scheme { units: [Unit.symbol("B", 1)] }
+  options = Options { from: -1_000_000, to: 1_000_000, max_transitions: 500 }
+  expect check(scheme, bytes => "{bytes} B", options) fails Unfinished(stop)
+    and "{stop.report}" == "6,600 labels, 0 offending, and the sweep is unfinished after -999500"
+
+  report = check(scheme, bytes => "{bytes} B", Options { ..options, from: 0, to: 100 })
+  expect "{report}" == "101 labels, 0 offending"
+}
+
 test "max_transitions is exactly the number of changes that a sweep may need" {
   options = Options { from: 20_000, to: 25_000, max_transitions: 5 }
   expect check(Scheme.decimal_bytes(), hasty_size, options).is_clean()

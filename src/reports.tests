@@ -23,10 +23,10 @@ test "a common fault doesn't hide a rare one" {
     """
 }
 
-test "an unfinished report says so" {
+test "an unfinished report says so, and how far it got" {
   runs = [Run { first: 0, last: 0, label: "0" }, Run { first: 9, last: 9, label: "9" }]
   expect "{report_of(runs[..1])}" == "1 label, 0 offending"
-  expect "{report_of(runs[..])}" == "2 labels, 0 offending, and the sweep is unfinished"
+  expect "{report_of(runs[..])}" == "2 labels, 0 offending, and the sweep is unfinished after 0"
 }
 
 test "a finding prints each of its faults, with the inputs that they name" {
