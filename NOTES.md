@@ -7,7 +7,7 @@ None.
 1. A transition that I'm shown is real: its two inputs are adjacent, and my formatter gives them the
    two different labels that it names.
 2. If my formatter never returns to an earlier label, I'm shown every change. A sweep that stops
-   short never looks like a pass.
+   short never looks like a pass, and says how far it got.
 3. If a larger input's label reads as less than a smaller input's, and both were probed, I'm told,
    whatever lies between them. Here "less than" counts as just under the quantity inside it, and "more
    than" as just over, before any negating.

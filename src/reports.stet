@@ -14,7 +14,19 @@ pub fn Report.transitions(self) -> List<Transition> {
 
 // Whether every change between two probes was narrowed down to a transition.
 pub fn Report.is_finished(self) -> Bool {
-  every at in 1..@runs.size { i128(@runs[at - 1].last) + 1 == @runs[at].first }
+  claim result == every at in 1..@runs.size { @runs[at - 1].last + 1 == @runs[at].first }
+
+  @unfinished_after() is none
+}
+
+// The last input that was probed before the first change that wasn't located.
+fn Report.unfinished_after(self) -> Int? {
+  for at in 1..@runs.size {
+    last = @runs[at - 1].last
+    if i128(last) + 1 != @runs[at].first { return last }
+  }
+
+  none
 }
 
 pub fn Report.is_clean(self) -> Bool { @findings.is_empty() and @is_finished() }
@@ -34,7 +46,10 @@ pub fn Report.summary(self, examples: Size) -> Text {
     headline += " ({counts.map((title, count) => "{title}: {count}").join(", ")})"
   }
 
-  if not @is_finished() { headline += ", and the sweep is unfinished" }
+  if @unfinished_after() is some(input) {
+    headline += ", and the sweep is unfinished after {input}"
+  }
+
   if listed.size < @findings.size { listed.push("{@findings.size - listed.size} not listed") }
   listed.insert(0, headline)
   listed.join("\n")
