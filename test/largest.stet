@@ -59,6 +59,26 @@ fn rounds_a_million_digits() -> Bool {
     and not labelcheck.check(scheme, _ => start + "1K", options).is_clean()
 }
 
+// Shows six decimals where five are promised, so nine labels in ten mislead.
+fn judges_a_million_unrounded_labels() -> Bool {
+  scheme = Scheme { ..Scheme.counts(), accuracy: Accuracy { decimals: 5 } }
+  options = Options { from: 1_000_000, to: 1_999_999 }
+  report = labelcheck.check(scheme, count => "1.{(count % 1_000_000).zero_pad(6)}M", options)
+  report.findings.size == 900_000 and report.findings.all(found => {
+    found.run.first % 10 != 0 and found.faults == [:misleading_precision(found.run.first)]
+  })
+}
+
+// Every input has a run of its own. With the limit, only those from 745,000 on round to 750K or
+// more.
+fn judges_a_million_carries() -> Bool {
+  var scheme = Scheme { ..Scheme.counts(), accuracy: Accuracy { significant_digits: 2 } }
+  scheme.units[1].limit = 750
+  options = Options { from: 1, to: 1_000_000, radius: 500_000 }
+  report = labelcheck.check(scheme, count => if count % 2 == 0 { "1M" } else { "1 M" }, options)
+  report.findings.size == 744_999 and report.findings.last()?.run.last == 744_999
+}
+
 fn main() {
   if not stops_at_a_million_changes() {
     panic("a sweep that ran out of transitions gave the wrong report")
@@ -68,4 +88,6 @@ fn main() {
   if not judges_a_million_bounds() { panic("a million false bounds gave the wrong report") }
   if not judges_a_million_roundings() { panic("a million roundings gave the wrong report") }
   if not rounds_a_million_digits() { panic("a rounding with a million digits was misjudged") }
+  if not judges_a_million_unrounded_labels() { panic("a million unrounded labels were misjudged") }
+  if not judges_a_million_carries() { panic("a million carries gave the wrong report") }
 }
