@@ -234,7 +234,7 @@ pub proof fn limits_have_no_gap(
 }
 
 // Only the whole numbers of steps on either side of the truth can be its rounding.
-internal proof fn tries_both_neighbors(rounding: Rounding, goal: Int, truth: Int, step: Int) {
+proof fn tries_both_neighbors(rounding: Rounding, goal: Int, truth: Int, step: Int) {
   claim if step >= 1 and truth >= 0 {
     below = truth - truth % step
     rounding.may_reach(goal, truth, step)
@@ -242,39 +242,7 @@ internal proof fn tries_both_neighbors(rounding: Rounding, goal: Int, truth: Int
         or (below + step >= goal and rounding.keeps(below + step, truth, step)))
   }
 
-  if step >= 1 and truth >= 0 {
-    below = truth - truth % step
-    prove below == truth / step * step
-    index_splits(truth / step, 0, step)
-    index_splits(truth / step + 1, 0, step)
-    shows_reach(rounding, goal, Rounded { amount: below }, truth, step)
-    shows_reach(rounding, goal, Rounded { amount: below + step }, truth, step)
-    prove every label: Rounded {
-      if label.amount.abs() % step == 0 and rounding.keeps(label.amount, truth, step) {
-        label.amount == below or label.amount == below + step
-      }
-    } by {
-      is_a_neighbor(label.amount, truth, step)
-    }
-  }
-}
-
-proof fn shows_reach(rounding: Rounding, goal: Int, label: Rounded, truth: Int, step: Int) {
-  require step >= 1
-  claim if label.amount >= goal
-      and label.amount.abs() % step == 0
-      and rounding.keeps(label.amount, truth, step) {
-    rounding.may_reach(goal, truth, step)
-  }
-}
-
-proof fn is_a_neighbor(label: Int, truth: Int, step: Int) {
-  require step >= 1, truth >= 0, label.abs() % step == 0, -step < label - truth < step
-  claim label == truth - truth % step or label == truth - truth % step + step
-
-  prove label >= 0
-  prove label == label / step * step
-  prove truth / step <= label / step <= truth / step + 1
+  if step >= 1 and truth >= 0 { index_splits(truth / step + 1, 0, step) }
 }
 
 // An amount may round at least as far as a smaller one may.
@@ -309,9 +277,6 @@ internal proof fn steps_reach_as_far(
   claim if rounding.may_reach(goal, low, step) { rounding.may_reach(goal, high, step) }
 
   tries_both_neighbors(rounding, goal, low, step)
-  tries_both_neighbors(rounding, goal, high, step)
-  prove low / step <= high / step
-  prove low - low % step == high - high % step or low - low % step + step <= high - high % step
 }
 
 // Exactly 1 of a unit is the rounding of that unit's size, whatever is promised.

@@ -59,8 +59,6 @@ pub proof fn nearer_inputs_carry(
   require 0 < far <= near < scheme.units[rank].size or -scheme.units[rank].size < near <= far < 0
   claim is_carry(scheme, promise, rank, shown, near)
 
-  scale = power(10, shown.places)
-  prove far.abs() * scale <= near.abs() * scale <= scheme.units[rank].size * scale
   if rank >= 1 and late_from(scheme, rank - 1) is some(late) {
     more_reaches_as_far(promise, late, far.abs(), near.abs(), scheme.units[rank - 1].size)
   }
@@ -93,8 +91,6 @@ pub proof fn a_carry_never_misleads(
     size = scheme.units[rank].size
     scale = power(10, shown.places)
     a_reached_goal_is_close(rounding, count, size, input.abs(), scheme.units[rank - 1].size)
-    prove (size - input.abs()) * power(10, count - 1) < input.abs()
     prove (digits - truth).abs() == (size - input.abs()) * scale
-    prove (size - input.abs()) * power(10, count - 1) * scale < input.abs() * scale
   }
 }

@@ -1,7 +1,7 @@
 // Rounding to significant digits, where the size of a step depends on the input.
 
 import big { Integer, NatDivision, exponents_add, power }
-import ./accuracy { Accuracy, Rounded, Rounding, steps_reach_as_far, tries_both_neighbors }
+import ./accuracy { Accuracy, Rounded, Rounding, steps_reach_as_far }
 import ./quantity { Quantity, shifted }
 import ./tidiness { has_more_digits }
 import ./units { Positive }
@@ -257,8 +257,6 @@ proof fn reaches_as_far(rounding: Rounding, count: Int, goal: Int, low: Int, hig
   claim if reaches(rounding, count, goal, low, step) { reaches(rounding, count, goal, high, step) }
 
   edge = step * power(10, count)
-  reaches_by_step(rounding, count, goal, low, step)
-  reaches_by_step(rounding, count, goal, high, step)
   if high < edge {
     steps_reach_as_far(rounding, goal, low, high, step)
   } else if low >= edge {
@@ -266,24 +264,9 @@ proof fn reaches_as_far(rounding: Rounding, count: Int, goal: Int, low: Int, hig
   } else {
     // The edge rounds to itself, and nothing under it rounds further.
     steps_reach_as_far(rounding, goal, low, edge, step)
-    tries_both_neighbors(rounding, goal, edge, step)
-    index_splits(power(10, count), 0, step)
-    prove if reaches(rounding, count, goal, low, step) { goal <= edge }
     a_power_is_exact(rounding, count, edge, step * 10, count - 1)
-    top = Rounded { amount: edge }
-    prove rounds_to(rounding, count, top.amount, edge, step * 10)
     reaches_as_far(rounding, count, goal, edge, high, step * 10)
   }
-}
-
-proof fn reaches_by_step(rounding: Rounding, count: Int, goal: Int, truth: Int, step: Int) {
-  require step >= 1, truth >= 0
-  claim reaches(rounding, count, goal, truth, step)
-    == if truth < step * power(10, count) {
-      rounding.may_reach(goal, truth, step)
-    } else {
-      reaches(rounding, count, goal, truth, step * 10)
-    }
 }
 
 pub proof fn one_is_significant(
@@ -313,7 +296,6 @@ proof fn a_power_is_exact(rounding: Rounding, count: Int, truth: Int, step: Int,
   decreases zeros
   claim rounds_to(rounding, count, truth, truth, step)
 
-  index_splits(power(10, zeros), 0, step)
   if zeros > 0 {
     a_power_is_exact(rounding, count, truth, step * 10, zeros - 1)
   }
@@ -365,7 +347,6 @@ pub proof fn a_reached_goal_is_close(
   }
 
   fine = power(10, finest_place)
-  has_enough_digits(amount, unit_size, 1, count)
   prove every label: Rounded {
     if label.amount >= goal * fine
         and rounds_to(rounding, count, label.amount, amount * fine, unit_size) {

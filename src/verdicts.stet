@@ -453,7 +453,8 @@ proof fn true_roundings_have_no_gap(
   last_carries = is_carry(scheme, promise, rank, shown, last)
   if first_carries or last_carries {
     exact = if shown.digits.value() < 0 { -size } else { size }
-    prove shown.digits.value() == exact * power(10, shown.places)
+
+    // An end that carries lies between that input and zero.
     prove if first_carries { 0 < first < exact or exact < first < 0 }
     prove if last_carries { 0 < last < exact or exact < last < 0 }
     one_is_exact(promise, shown, size, exact)
@@ -461,6 +462,7 @@ proof fn true_roundings_have_no_gap(
       nearer_inputs_carry(scheme, promise, rank, shown, first, input)
     }
 
+    // Below zero, it's the last input that's furthest from the label.
     if last_carries and exact < input < 0 {
       nearer_inputs_carry(scheme, promise, rank, shown, last, input)
     }
