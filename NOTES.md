@@ -13,31 +13,22 @@ None.
    than" as just over, before any negating.
 4. A label that can't be read is reported, and never skipped.
 5. No verdict depends on rounding or overflow in the checker: labels and inputs are compared exactly.
-6. "1000 KB", "60 minutes" and "1 hours" are caught, and a formatter that keeps its promises gets no
-   complaint. Every fault that I'm shown is true of its label, and names inputs that were probed.
+6. I'm told of "1000 KB", "60 minutes" and "1 hours", and of any label that, for an input that was
+   probed, points the wrong way, states a false bound, or is neither its promised rounding nor a carry.
+   Every fault that I'm shown is true of its label, and names inputs that were probed. So a formatter
+   that keeps its promises gets no complaint, and a rounding or a carry whose zeros are borne out never
+   gets misleading precision.
 7. The inputs around each unit boundary are probed, and all of them are if I ask for that.
 8. A check ends, and only my own code can make it panic.
 9. My formatter is only given inputs in the range that I asked for.
 10. A probed label is called untidy exactly when it's of one of the three kinds in README.md, and my
-    scheme doesn't allow that kind.
-11. Being untidy, or allowing it, never changes what a label reads as, and never hides another fault.
-12. If a label points the wrong way, or states a bound that's false, for any input that was probed,
-    I'm told. I'm never told so of one that's right, however close or large the numbers.
-13. A scheme with no directions or qualifiers gets the reports that it would get if the package had
-    neither, about as fast.
-14. If an input that was probed gets a label that's neither its promised rounding nor a carry, I'm
-    told.
-15. A scheme that promises no significant digits, and doesn't list a minus sign as a direction, gets
-    the reports that it would get if the package had neither, about as fast.
-16. A label that's the promised rounding or a carry, and has any zeros that it shows borne out, never
-    gets misleading precision.
+    scheme doesn't allow that kind. Being untidy, or allowing it, never changes what a label reads as,
+    and never hides another fault.
 
 ## Other rules
-- A stray label between two probes that agree may go unseen, unless every input is probed.
 - Misleading precision means digits that the input doesn't bear out, such as "1.0 MB" for 1,900,000.
   Needless digits that are right, as in "5.00 B", pass. Under significant digits, or a rounding to
   one or more trimmed decimals, any beyond those promised have to be zeros.
-- Negative inputs are allowed, and a sweep starts at 0 by default.
 - With months of 30 days and years of 365, "12 months" is a late rollover only if the unit has a
   limit of 12 or less.
 - A tie may round either way under `:nearest`.
@@ -58,13 +49,11 @@ None.
 - A decimal or group mark between digits is part of the number, even if it's also a separator.
 - In a scheme with a clock, any label that has a colon and isn't a phrase is read as a clock. A colon
   in its direction or qualifier doesn't count.
-- Each field of a clock after the first needs at least two digits, so "1:5" is unreadable.
 - A field's width comes from the sizes of the units, whatever their limits are.
 - Any number in a label can be a zero group, even a field that needs its zeros, as in "1:0,345".
 - A summary counts the three kinds of untidy label as one sort of fault, and each label once.
 - A label that comes back has a run for each stretch, and a summary counts it each time.
 - A message shows control characters and direction marks as escapes, such as `\u{d}`.
-- Two directions, two qualifiers, or one of each, can't have the same text before and the same after.
 - Only a bound takes limits on the error. Giving one to "about" breaks the `where` of `Qualifier`.
 - A bound's error is how far the input is from what the label reads as, on either side, so a false
   bound may be inaccurate too.
