@@ -52,6 +52,16 @@ test "a label that's unreadable for a single input at a boundary is found" {
   expect report.findings == [finding(1_000_000, 1_000_000, "undefined", [:unreadable(:no_number)])]
 }
 
+test "a label that comes back has a finding for each stretch, and is counted each time" {
+  report = check(Scheme.counts(), count => if count == 1 { "1" } else { "NaN" }, Options { to: 2 })
+  expect report.findings == [
+    finding(0, 0, "NaN", [:unreadable(:no_number)]),
+    finding(2, 2, "NaN", [:unreadable(:no_number)]),
+  ]
+
+  expect "{report}".lines()[0] == "3 labels, 2 offending (unreadable: 2)"
+}
+
 test "a careful formatter is clean, on both sides of zero" {
   options = Options { from: -3_000_000, to: 3_000_000 }
   report = check(Scheme.binary_bytes(), bytes => printf.format_size(bytes, :binary), options)

@@ -45,6 +45,13 @@ test "a carry is rounded in the way that's promised" {
   expect only_misleads(upward, "1.00 KiB", 1020)
 }
 
+test "either way, a label may carry if rounding up would be late" {
+  scheme = promising(Scheme.durations(), 2, :either_way)
+  expect is_right(scheme, each("1 hour", "59 minutes"), 3541)
+  expect is_right(scheme, "59 minutes", 3540)
+  expect only_misleads(scheme, "1 hour", 3540)
+}
+
 test "it's the label's own accuracy that rounds, and not that of the unit before" {
   var scheme = two_digit_times()
   scheme.units[1].accuracy = Accuracy { rounding: :toward_zero }

@@ -220,6 +220,14 @@ test "a listed minus sign points the negative way inside a qualifier too" {
   expect faults_of(scheme, "about +5", 5) is [:unreadable(_)]
 }
 
+test "a listed minus sign points the negative way even if the label reads as zero" {
+  about = Qualifier { before: "about ", means: :about }
+  scheme = Scheme { ..counts_with([minus]), qualifiers: [about] }
+  expect faults_of(scheme, "about -0K", -5) == [:early_rollover("K"), :untidy(:minus_zero)]
+  expect faults_of(scheme, "about -0K", 5)
+    == [:early_rollover("K"), :untidy(:minus_zero), :wrong_direction(5)]
+}
+
 test "a sign that's only part of a qualifier doesn't count" {
   scheme = rough_counts_with([minus])
   expect faults_of(scheme, "->5", 5) == []

@@ -138,6 +138,16 @@ test "significant digits need a rounding and no trimmed decimals, before the for
   expect check(scheme, _ => panic("formatted")) fails BadScheme(why) and why == reason
 }
 
+test "a scheme's own accuracy can get it refused, even if every unit has another" {
+  scheme = Scheme {
+    units: [Unit { ..Unit.symbol("B", 1), accuracy: Accuracy {} }],
+    accuracy: Accuracy { significant_digits: 2, decimals: 1 },
+  }
+
+  expect check(scheme, _ => panic("formatted")) fails BadScheme(why)
+    and "{why}" == "significant digits are promised with trimmed decimals"
+}
+
 test "one accuracy's significant digits don't limit what another may promise" {
   var scheme = promising(Scheme.counts(), 2)
   scheme.units[1].accuracy = Accuracy { rounding: none, decimals: 1 }
