@@ -15,6 +15,7 @@ import ./src/judging
 import ./src/quantity
 import ./src/reading
 import ./src/reports
+import ./src/rounding
 import ./src/schemes
 import ./src/seeding
 import ./src/significance
@@ -35,7 +36,7 @@ pub type Form = units.Form
 pub type Numeral = units.Numeral
 pub type Positive = units.Positive
 pub type Accuracy = accuracy.Accuracy
-pub type Rounding = accuracy.Rounding
+pub type Rounding = rounding.Rounding
 pub type SignificantDigits = significance.SignificantDigits
 pub type Share = accuracy.Share
 pub type Distance = accuracy.Distance

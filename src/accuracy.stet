@@ -3,19 +3,13 @@
 
 import big { Integer, power }
 import ./quantity { Quantity, shifted }
+import ./rounding { Rounding, steps_reach_as_far }
 import ./significance {
-  SignificantDigits, is_significant_rounding, may_reach_significant, one_is_significant,
-  significance_reaches_as_far, rounds_as_far_as_significant, rounds_to_significant,
-  significance_has_no_gap,
+  no_step_passes_the_last_digit, SignificantDigits, is_significant_rounding, may_reach_significant,
+  one_is_significant, significance_reaches_as_far, rounds_as_far_as_significant,
+  rounds_to_significant, significance_has_no_gap,
 }
 import ./units { Numeral, Positive }
-
-// How an input is rounded to the last digit that its label shows, or to its significant digits.
-pub type Rounding =
-  | nearest  // A tie may go either way.
-  | toward_zero
-  | away_from_zero
-  | either_way
 
 // 5% is 5 parts per 100.
 pub data Share { parts: Int, per: Int } where 0 <= parts <= per and per >= 1
@@ -63,21 +57,6 @@ pub fn Accuracy.allows_digits(self, shown: Quantity, unit_size: Positive, input:
   rounding.allows(label, truth, Integer.from_int(unit_size))
 }
 
-// Whether the truth may round to the label, if the labels beside it are a step away.
-internal fn Rounding.allows(self, label: Integer, truth: Integer, step: Integer) -> Bool {
-  claim result == @keeps(label.value(), truth.value(), step.value())
-
-  error = label.sub(truth).abs()
-  is_within_step = error.compare(step) < 0
-  growth = label.abs().compare(truth.abs())
-  match self {
-    :nearest => error.mul_int(2).compare(step) <= 0
-    :toward_zero => is_within_step and growth <= 0
-    :away_from_zero => is_within_step and growth >= 0
-    :either_way => is_within_step
-  }
-}
-
 // Whether the amount may round to the goal or beyond it, when it's counted in a unit of that size.
 pub fn Accuracy.rounds_as_far_as(
   self,
@@ -94,18 +73,6 @@ pub fn Accuracy.rounds_as_far_as(
 
   truth = shifted(Integer.from_int(amount), @decimals)
   rounding.goes_as_far_as(shifted(goal, @decimals), truth, Integer.from_int(unit_size))
-}
-
-// Whether the truth may round to a whole number of steps that comes to at least the goal.
-internal fn Rounding.goes_as_far_as(self, goal: Integer, truth: Integer, step: Integer) -> Bool {
-  claim if step.value() >= 1 and truth.value() >= 0 {
-    result == @may_reach(goal.value(), truth.value(), step.value())
-  }
-
-  division = truth.div_rem_floor(step) else panic("a step is at least 1")
-  below = truth.sub(division.remainder)
-  proof tries_both_neighbors(self, goal.value(), truth.value(), step.value())
-  [below, below.add(step)].any(label => label.compare(goal) >= 0 and @allows(label, truth, step))
 }
 
 // Whether the label is within max_error and max_relative_error of the input.
@@ -150,19 +117,6 @@ pub spec fn Accuracy.keeps_rounding(self, shown: Quantity, unit_size: Int, input
     and if shown.places > 0 { keeps_last_digit }
 }
 
-internal spec fn Rounding.keeps(self, label: Int, truth: Int, step: Int) -> Bool {
-  excess = label - truth
-  match self {
-    :nearest => -step <= 2 * excess <= step
-    :toward_zero => -step < excess < step and label.abs() <= truth.abs()
-    :away_from_zero => -step < excess < step and label.abs() >= truth.abs()
-    :either_way => -step < excess < step
-  }
-}
-
-// An `any` of Ints would only cover 64 bits.
-pub spec data Rounded { amount: Int }
-
 pub spec fn Accuracy.may_reach(self, goal: Int, amount: Int, unit_size: Int) -> Bool {
   opaque
   rounding = @rounding else return false
@@ -172,12 +126,6 @@ pub spec fn Accuracy.may_reach(self, goal: Int, amount: Int, unit_size: Int) -> 
 
   scale = power(10, Int(@decimals))
   rounding.may_reach(goal * scale, amount * scale, unit_size)
-}
-
-internal spec fn Rounding.may_reach(self, goal: Int, truth: Int, step: Int) -> Bool {
-  step >= 1 and any label: Rounded {
-    label.amount >= goal and label.amount.abs() % step == 0 and @keeps(label.amount, truth, step)
-  }
 }
 
 pub spec fn Accuracy.keeps_limits(self, shown: Quantity, input: Int) -> Bool {
@@ -233,18 +181,6 @@ pub proof fn limits_have_no_gap(
   prove first * scale <= input * scale <= last * scale
 }
 
-// Only the whole numbers of steps on either side of the truth can be its rounding.
-proof fn tries_both_neighbors(rounding: Rounding, goal: Int, truth: Int, step: Int) {
-  claim if step >= 1 and truth >= 0 {
-    below = truth - truth % step
-    rounding.may_reach(goal, truth, step)
-      == ((below >= goal and rounding.keeps(below, truth, step))
-        or (below + step >= goal and rounding.keeps(below + step, truth, step)))
-  }
-
-  if step >= 1 and truth >= 0 { index_splits(truth / step + 1, 0, step) }
-}
-
 // An amount may round at least as far as a smaller one may.
 pub proof fn more_reaches_as_far(
   promise: Accuracy,
@@ -266,19 +202,6 @@ pub proof fn more_reaches_as_far(
   }
 }
 
-internal proof fn steps_reach_as_far(
-  rounding: Rounding,
-  goal: Int,
-  low: Int,
-  high: Int,
-  step: Int,
-) {
-  require step >= 1, 0 <= low <= high
-  claim if rounding.may_reach(goal, low, step) { rounding.may_reach(goal, high, step) }
-
-  tries_both_neighbors(rounding, goal, low, step)
-}
-
 // Exactly 1 of a unit is the rounding of that unit's size, whatever is promised.
 pub proof fn one_is_exact(promise: Accuracy, shown: Quantity, unit_size: Int, input: Int) {
   require unit_size >= 1, input.abs() == unit_size
@@ -287,5 +210,35 @@ pub proof fn one_is_exact(promise: Accuracy, shown: Quantity, unit_size: Int, in
 
   if promise.rounding is some(rounding) and promise.significant_digits is some(count) {
     one_is_significant(rounding, count, shown, unit_size, input)
+  }
+}
+
+// Only a zero at the end of the decimals can get a true rounding blamed. The label's digits are its
+// number times the unit's size.
+pub proof fn only_a_last_zero_needs_more(
+  promise: Accuracy,
+  shown: Quantity,
+  unit_size: Int,
+  input: Int,
+) {
+  require unit_size >= 1, promise.decimals == 0
+  require shown.places == 0 or shown.digits.value().abs() % (unit_size * 10) != 0
+  claim if promise.rounding is some(rounding) and promise.significant_digits is some(count) {
+    promise.keeps_rounding(shown, unit_size, input)
+      == is_significant_rounding(rounding, count, shown, unit_size, input)
+  }
+
+  if shown.places > 0
+      and promise.rounding is some(rounding)
+      and promise.significant_digits is some(count) {
+    truth = input * power(10, shown.places)
+    no_step_passes_the_last_digit(
+      rounding,
+      count,
+      shown.digits.value(),
+      truth,
+      unit_size,
+      shown.places,
+    )
   }
 }

@@ -1,9 +1,9 @@
 // Rounding to significant digits, where the size of a step depends on the input.
 
 import big { Integer, NatDivision, exponents_add, power }
-import ./accuracy { Accuracy, Rounded, Rounding, steps_reach_as_far }
+import ./arithmetic { counts_digits }
 import ./quantity { Quantity, shifted }
-import ./tidiness { has_more_digits }
+import ./rounding { Rounded, Rounding, steps_reach_as_far }
 import ./units { Positive }
 
 pub type SignificantDigits = Int where 1 <= it <= 20
@@ -128,13 +128,6 @@ proof fn has_enough_digits(input: Int, unit_size: Int, scale: Int, count: Int) {
 
   prove unit_size * power(10, count - 1) <= power(10, finest_place)
   if count > 1 { counts_digits(truth.abs(), unit_size * scale, count - 1) }
-}
-
-proof fn counts_digits(amount: Int, step: Int, count: Int) {
-  require amount >= 0, step >= 1, count >= 1
-  claim (decimal(amount / step).size <= count) == (amount < step * power(10, count))
-
-  has_more_digits(amount / step, count)
 }
 
 // Counting the digits finds the same step as growing it does.
@@ -370,38 +363,8 @@ proof fn stays_close(rounding: Rounding, count: Int, label: Int, truth: Int, ste
   }
 }
 
-// Only a zero at the end of the decimals can get a true rounding blamed. The label's digits are its
-// number times the unit's size.
-pub proof fn only_a_last_zero_needs_more(
-  promise: Accuracy,
-  shown: Quantity,
-  unit_size: Int,
-  input: Int,
-) {
-  require unit_size >= 1, promise.decimals == 0
-  require shown.places == 0 or shown.digits.value().abs() % (unit_size * 10) != 0
-  claim if promise.rounding is some(rounding) and promise.significant_digits is some(count) {
-    promise.keeps_rounding(shown, unit_size, input)
-      == is_significant_rounding(rounding, count, shown, unit_size, input)
-  }
-
-  if shown.places > 0
-      and promise.rounding is some(rounding)
-      and promise.significant_digits is some(count) {
-    truth = input * power(10, shown.places)
-    no_step_passes_the_last_digit(
-      rounding,
-      count,
-      shown.digits.value(),
-      truth,
-      unit_size,
-      shown.places,
-    )
-  }
-}
-
 // A label whose last digit isn't zero is no multiple of a step that's larger than that digit's.
-proof fn no_step_passes_the_last_digit(
+pub proof fn no_step_passes_the_last_digit(
   rounding: Rounding,
   count: Int,
   digits: Int,

@@ -1,6 +1,7 @@
 // Judges how a label's numbers are written, which has no bearing on what they read as.
 
 import big { power }
+import ./arithmetic { has_more_digits }
 import ./faults { Fault }
 import ./reading { Part, Reading }
 import ./schemes { Scheme }
@@ -67,12 +68,4 @@ fn field_width(scheme: Scheme, rank: Size) -> Int {
   }
 
   max("{largest}".size, 2)
-}
-
-pub proof fn has_more_digits(number: Int, digits: Int) {
-  require number >= 0, digits >= 1
-  decreases digits
-  claim (digits < decimal(number).size) == (power(10, digits) <= number)
-
-  if digits > 1 { has_more_digits(number / 10, digits - 1) }
 }

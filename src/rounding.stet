@@ -1,0 +1,84 @@
+// The ways of rounding an amount to a whole number of steps. The size of a step is up to the
+// caller.
+
+import big { Integer }
+
+// How an input is rounded to the last digit that its label shows, or to its significant digits.
+pub type Rounding =
+  | nearest  // A tie may go either way.
+  | toward_zero
+  | away_from_zero
+  | either_way
+
+// Whether the truth may round to the label, if the labels beside it are a step away.
+internal fn Rounding.allows(self, label: Integer, truth: Integer, step: Integer) -> Bool {
+  claim result == @keeps(label.value(), truth.value(), step.value())
+
+  error = label.sub(truth).abs()
+  is_within_step = error.compare(step) < 0
+  growth = label.abs().compare(truth.abs())
+  match self {
+    :nearest => error.mul_int(2).compare(step) <= 0
+    :toward_zero => is_within_step and growth <= 0
+    :away_from_zero => is_within_step and growth >= 0
+    :either_way => is_within_step
+  }
+}
+
+// Whether the truth may round to a whole number of steps that comes to at least the goal.
+internal fn Rounding.goes_as_far_as(self, goal: Integer, truth: Integer, step: Integer) -> Bool {
+  claim if step.value() >= 1 and truth.value() >= 0 {
+    result == @may_reach(goal.value(), truth.value(), step.value())
+  }
+
+  division = truth.div_rem_floor(step) else panic("a step is at least 1")
+  below = truth.sub(division.remainder)
+  proof tries_both_neighbors(self, goal.value(), truth.value(), step.value())
+  [below, below.add(step)].any(label => label.compare(goal) >= 0 and @allows(label, truth, step))
+}
+
+// The same in a claim's unbounded arithmetic.
+
+internal spec fn Rounding.keeps(self, label: Int, truth: Int, step: Int) -> Bool {
+  excess = label - truth
+  match self {
+    :nearest => -step <= 2 * excess <= step
+    :toward_zero => -step < excess < step and label.abs() <= truth.abs()
+    :away_from_zero => -step < excess < step and label.abs() >= truth.abs()
+    :either_way => -step < excess < step
+  }
+}
+
+// An `any` of Ints would only cover 64 bits.
+pub spec data Rounded { amount: Int }
+
+internal spec fn Rounding.may_reach(self, goal: Int, truth: Int, step: Int) -> Bool {
+  step >= 1 and any label: Rounded {
+    label.amount >= goal and label.amount.abs() % step == 0 and @keeps(label.amount, truth, step)
+  }
+}
+
+// Only the whole numbers of steps on either side of the truth can be its rounding.
+proof fn tries_both_neighbors(rounding: Rounding, goal: Int, truth: Int, step: Int) {
+  claim if step >= 1 and truth >= 0 {
+    below = truth - truth % step
+    rounding.may_reach(goal, truth, step)
+      == ((below >= goal and rounding.keeps(below, truth, step))
+        or (below + step >= goal and rounding.keeps(below + step, truth, step)))
+  }
+
+  if step >= 1 and truth >= 0 { index_splits(truth / step + 1, 0, step) }
+}
+
+internal proof fn steps_reach_as_far(
+  rounding: Rounding,
+  goal: Int,
+  low: Int,
+  high: Int,
+  step: Int,
+) {
+  require step >= 1, 0 <= low <= high
+  claim if rounding.may_reach(goal, low, step) { rounding.may_reach(goal, high, step) }
+
+  tries_both_neighbors(rounding, goal, low, step)
+}
