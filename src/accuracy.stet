@@ -38,7 +38,8 @@ pub fn Accuracy.allows_decimals(self, number: Numeral) -> Bool {
   @rounding is none or @decimals == 0 or last < @decimals
 }
 
-// Whether the digits shown are a true rounding of the input. The unit is the label's last.
+// Whether the input rounds to the label at the digits that are promised, and at the last one that
+// it shows. The unit is the label's last.
 pub fn Accuracy.allows_digits(self, shown: Quantity, unit_size: Positive, input: Int) -> Bool {
   claim result == @keeps_rounding(shown, unit_size, input)
 
@@ -50,11 +51,7 @@ pub fn Accuracy.allows_digits(self, shown: Quantity, unit_size: Positive, input:
     if shown.places == 0 { return true }
   }
 
-  // These are scaled so that the last digit, shown or trimmed, stands for one whole unit.
-  trimmed = max(Int(@decimals) - shown.places, 0)
-  label = shifted(shown.digits, trimmed)
-  truth = shifted(scaled_input(shown, input), trimmed)
-  rounding.allows(label, truth, Integer.from_int(unit_size))
+  rounding.allows_last_digit(shown, unit_size, input, @decimals)
 }
 
 // Whether the amount may round to the goal or beyond it, when it's counted in a unit of that size.

@@ -17,8 +17,9 @@ pub fn carries(scheme: Scheme, promise: Accuracy, rank: Size, shown: Quantity, i
   if rank == 0 or input == 0 or not -size < input < size { return false }
   if shown != Quantity.from_int(input.sign() * size) { return false }
 
-  to_last_digit = Accuracy { rounding: promise.rounding }
-  if shown.places > 0 and not to_last_digit.allows_digits(shown, size, input) { return false }
+  // Any zeros are judged at the last one shown, whatever digits are promised.
+  rounding = promise.rounding else return false
+  if shown.places > 0 and not rounding.allows_last_digit(shown, size, input) { return false }
 
   late = rollover_point(scheme, rank - 1) else panic("there's a unit after that one")
   promise.rounds_as_far_as(Integer.from_i128(late), input.abs(), scheme.units[rank - 1].size)

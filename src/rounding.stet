@@ -1,7 +1,8 @@
-// The ways of rounding an amount to a whole number of steps. The size of a step is up to the
-// caller.
+// The ways of rounding, once it's known which digit to round at.
 
 import big { Integer }
+import ./quantity { Quantity, shifted }
+import ./units { Positive }
 
 // How an input is rounded to the last digit that its label shows, or to its significant digits.
 pub type Rounding =
@@ -23,6 +24,22 @@ internal fn Rounding.allows(self, label: Integer, truth: Integer, step: Integer)
     :away_from_zero => is_within_step and growth >= 0
     :either_way => is_within_step
   }
+}
+
+// Whether the input may round to the label at its last digit, once the label is padded with zeros
+// to that many decimals. The unit is the label's last.
+internal fn Rounding.allows_last_digit(
+  self,
+  shown: Quantity,
+  unit_size: Positive,
+  input: Int,
+  decimals: u8 = 0,
+) -> Bool {
+  // These are scaled so that the last digit stands for one whole unit.
+  padding = max(Int(decimals) - shown.places, 0)
+  label = shifted(shown.digits, padding)
+  truth = shifted(shifted(Integer.from_int(input), shown.places), padding)
+  @allows(label, truth, Integer.from_int(unit_size))
 }
 
 // Whether the truth may round to a whole number of steps that comes to at least the goal.
