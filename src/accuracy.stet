@@ -3,10 +3,10 @@
 
 import big { Integer, power }
 import ./quantity { Quantity, shifted }
-import ./rounding { Rounding, steps_reach_as_far }
+import ./rounding { Rounding, more_may_reach_in_steps }
 import ./significance {
   no_step_passes_the_last_digit, SignificantDigits, is_significant_rounding, may_reach_significant,
-  one_is_significant, significance_reaches_as_far, rounds_as_far_as_significant,
+  one_is_significant, more_may_reach_significant, rounds_as_far_as_significant,
   rounds_to_significant, significance_has_no_gap,
 }
 import ./units { Numeral, Positive }
@@ -69,7 +69,7 @@ pub fn Accuracy.rounds_as_far_as(
   }
 
   truth = shifted(Integer.from_int(amount), @decimals)
-  rounding.goes_as_far_as(shifted(goal, @decimals), truth, Integer.from_int(unit_size))
+  rounding.rounds_as_far_as(shifted(goal, @decimals), truth, Integer.from_int(unit_size))
 }
 
 // Whether the label is within max_error and max_relative_error of the input.
@@ -179,22 +179,16 @@ pub proof fn limits_have_no_gap(
 }
 
 // An amount may round at least as far as a smaller one may.
-pub proof fn more_reaches_as_far(
-  promise: Accuracy,
-  goal: Int,
-  low: Int,
-  high: Int,
-  unit_size: Int,
-) {
+pub proof fn more_may_reach(promise: Accuracy, goal: Int, low: Int, high: Int, unit_size: Int) {
   require unit_size >= 1, 0 <= low <= high
   claim if promise.may_reach(goal, low, unit_size) { promise.may_reach(goal, high, unit_size) }
 
   if promise.rounding is some(rounding) {
     if promise.significant_digits is some(count) {
-      significance_reaches_as_far(rounding, count, goal, low, high, unit_size)
+      more_may_reach_significant(rounding, count, goal, low, high, unit_size)
     } else {
       scale = power(10, Int(promise.decimals))
-      steps_reach_as_far(rounding, goal * scale, low * scale, high * scale, unit_size)
+      more_may_reach_in_steps(rounding, goal * scale, low * scale, high * scale, unit_size)
     }
   }
 }

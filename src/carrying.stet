@@ -2,7 +2,7 @@
 // stand for an input that rounds to 60 minutes.
 
 import big { Integer, power }
-import ./accuracy { Accuracy, more_reaches_as_far }
+import ./accuracy { Accuracy, more_may_reach }
 import ./quantity { Quantity }
 import ./schemes { Scheme }
 import ./significance { a_reached_goal_is_close }
@@ -61,7 +61,7 @@ pub proof fn nearer_inputs_carry(
   claim is_carry(scheme, promise, rank, shown, near)
 
   if rank >= 1 and late_from(scheme, rank - 1) is some(late) {
-    more_reaches_as_far(promise, late, far.abs(), near.abs(), scheme.units[rank - 1].size)
+    more_may_reach(promise, late, far.abs(), near.abs(), scheme.units[rank - 1].size)
   }
 }
 

@@ -43,7 +43,7 @@ internal fn Rounding.allows_last_digit(
 }
 
 // Whether the truth may round to a whole number of steps that comes to at least the goal.
-internal fn Rounding.goes_as_far_as(self, goal: Integer, truth: Integer, step: Integer) -> Bool {
+internal fn Rounding.rounds_as_far_as(self, goal: Integer, truth: Integer, step: Integer) -> Bool {
   claim if step.value() >= 1 and truth.value() >= 0 {
     result == @may_reach(goal.value(), truth.value(), step.value())
   }
@@ -87,7 +87,7 @@ proof fn tries_both_neighbors(rounding: Rounding, goal: Int, truth: Int, step: I
   if step >= 1 and truth >= 0 { index_splits(truth / step + 1, 0, step) }
 }
 
-internal proof fn steps_reach_as_far(
+internal proof fn more_may_reach_in_steps(
   rounding: Rounding,
   goal: Int,
   low: Int,

@@ -3,7 +3,7 @@
 import big { Integer, NatDivision, exponents_add, power }
 import ./arithmetic { counts_digits }
 import ./quantity { Quantity, shifted }
-import ./rounding { Rounded, Rounding, steps_reach_as_far }
+import ./rounding { Rounded, Rounding, more_may_reach_in_steps }
 import ./units { Positive }
 
 pub type SignificantDigits = Int where 1 <= it <= 20
@@ -59,7 +59,7 @@ pub fn rounds_as_far_as_significant(
     drops_spare_digits(rounding, count, label.amount, truth.value(), unit_size, spare)
   }
 
-  rounding.goes_as_far_as(shifted(goal, finest_place), truth, shifted(finest, spare))
+  rounding.rounds_as_far_as(shifted(goal, finest_place), truth, shifted(finest, spare))
 }
 
 // How many more than `count` digits the truth has, in the finest steps.
@@ -95,10 +95,10 @@ pub spec fn may_reach_significant(
   unit_size: Int,
 ) -> Bool {
   fine = power(10, finest_place)
-  reaches(rounding, count, goal * fine, amount * fine, unit_size)
+  may_reach_scaled(rounding, count, goal * fine, amount * fine, unit_size)
 }
 
-spec fn reaches(rounding: Rounding, count: Int, goal: Int, truth: Int, step: Int) -> Bool {
+spec fn may_reach_scaled(rounding: Rounding, count: Int, goal: Int, truth: Int, step: Int) -> Bool {
   any label: Rounded {
     label.amount >= goal and rounds_to(rounding, count, label.amount, truth, step)
   }
@@ -227,7 +227,7 @@ proof fn stays_on_its_side(rounding: Rounding, count: Int, label: Int, truth: In
   if truth.abs() >= edge { stays_on_its_side(rounding, count, label, truth, step * 10) }
 }
 
-pub proof fn significance_reaches_as_far(
+pub proof fn more_may_reach_significant(
   rounding: Rounding,
   count: Int,
   goal: Int,
@@ -241,24 +241,33 @@ pub proof fn significance_reaches_as_far(
   }
 
   fine = power(10, finest_place)
-  reaches_as_far(rounding, count, goal * fine, low * fine, high * fine, unit_size)
+  more_may_reach_scaled(rounding, count, goal * fine, low * fine, high * fine, unit_size)
 }
 
-proof fn reaches_as_far(rounding: Rounding, count: Int, goal: Int, low: Int, high: Int, step: Int) {
+proof fn more_may_reach_scaled(
+  rounding: Rounding,
+  count: Int,
+  goal: Int,
+  low: Int,
+  high: Int,
+  step: Int,
+) {
   require count >= 1, step >= 1, 0 <= low <= high
   decreases max(high + 1 - step, 0)
-  claim if reaches(rounding, count, goal, low, step) { reaches(rounding, count, goal, high, step) }
+  claim if may_reach_scaled(rounding, count, goal, low, step) {
+    may_reach_scaled(rounding, count, goal, high, step)
+  }
 
   edge = step * power(10, count)
   if high < edge {
-    steps_reach_as_far(rounding, goal, low, high, step)
+    more_may_reach_in_steps(rounding, goal, low, high, step)
   } else if low >= edge {
-    reaches_as_far(rounding, count, goal, low, high, step * 10)
+    more_may_reach_scaled(rounding, count, goal, low, high, step * 10)
   } else {
     // The edge rounds to itself, and nothing under it rounds further.
-    steps_reach_as_far(rounding, goal, low, edge, step)
+    more_may_reach_in_steps(rounding, goal, low, edge, step)
     a_power_is_exact(rounding, count, edge, step * 10, count - 1)
-    reaches_as_far(rounding, count, goal, edge, high, step * 10)
+    more_may_reach_scaled(rounding, count, goal, edge, high, step * 10)
   }
 }
 

@@ -233,7 +233,7 @@ pub spec fn has_faults_of_part(scheme: Scheme, parts: [Part], at: Int, faults: [
 spec fn is_late(scheme: Scheme, parts: [Part], at: Int) -> Bool {
   part = parts.get(at) else return false
   if parts.get(at - 1) is some(previous) and fills_unit(scheme, part, previous.rank) { return true }
-  late_from(scheme, part.rank) is some(amount) and part_reaches(scheme, part, amount)
+  late_from(scheme, part.rank) is some(amount) and comes_to_at_least(scheme, part, amount)
 }
 
 pub spec fn late_from(scheme: Scheme, rank: Int) -> Int? {
@@ -249,10 +249,10 @@ spec fn is_early(scheme: Scheme, parts: [Part]) -> Bool {
 }
 
 spec fn fills_unit(scheme: Scheme, part: Part, rank: Int) -> Bool {
-  scheme.units.get(rank) is some(unit) and part_reaches(scheme, part, unit.size)
+  scheme.units.get(rank) is some(unit) and comes_to_at_least(scheme, part, unit.size)
 }
 
-pub spec fn part_reaches(scheme: Scheme, part: Part, amount: Int) -> Bool {
+pub spec fn comes_to_at_least(scheme: Scheme, part: Part, amount: Int) -> Bool {
   grammar.scaled_amount(scheme, part) >= amount * power(10, part.numeral.decimals.size)
 }
 

@@ -42,15 +42,15 @@ pub fn rollover_point(scheme: Scheme, rank: Size) -> i128? {
 }
 
 fn is_over_limit(scheme: Scheme, part: Part) -> Bool {
-  rollover_point(scheme, part.rank) is some(amount) and reaches(scheme, part, amount)
+  rollover_point(scheme, part.rank) is some(amount) and comes_to_at_least(scheme, part, amount)
 }
 
 fn fills_unit(scheme: Scheme, part: Part, rank: Size) -> Bool {
-  reaches(scheme, part, scheme.units[rank].size)
+  comes_to_at_least(scheme, part, scheme.units[rank].size)
 }
 
-fn reaches(scheme: Scheme, part: Part, amount: i128) -> Bool {
-  claim result == verdicts.part_reaches(scheme, part, amount)
+fn comes_to_at_least(scheme: Scheme, part: Part, amount: i128) -> Bool {
+  claim result == verdicts.comes_to_at_least(scheme, part, amount)
 
   not part.amount(scheme).is_less_than(Quantity { digits: Integer.from_i128(amount) })
 }
