@@ -1,4 +1,5 @@
-// The texts that may stand around a label, such as the "over " and " ago" of "over 2 hours ago".
+// A frame is a direction or a qualifier: the texts that may stand around a label, such as the "over
+// " and " ago" of "over 2 hours ago".
 
 import ./accuracy { Distance, Share }
 

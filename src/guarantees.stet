@@ -49,7 +49,7 @@ pub spec fn is_faithful(scheme: Scheme, report: Report) -> Bool {
     and has_every_probe(report)
     and flags_every_unreadable(scheme, report)
     and flags_every_backward_step(scheme, report)
-    and flags_every_broken_promise(scheme, report)
+    and flags_every_input_fault(scheme, report)
     and (every run in report.runs { flags_own_faults(scheme, report.findings, run) })
     and names_real_inputs(report)
     and has_only_true_faults(scheme, report)
@@ -117,13 +117,12 @@ pub proof fn runs_stand_for_their_steps(scheme: Scheme, report: Report) {
   }
 }
 
-spec fn flags_every_broken_promise(scheme: Scheme, report: Report) -> Bool {
-  every call_formatter(input, _) returned label {
-    flags_broken_promises(scheme, report, input, label)
-  }
+spec fn flags_every_input_fault(scheme: Scheme, report: Report) -> Bool {
+  every call_formatter(input, _) returned label { flags_input_faults(scheme, report, input, label) }
 }
 
-spec fn flags_broken_promises(scheme: Scheme, report: Report, input: Int, label: Str) -> Bool {
+// These are the four faults that name an input.
+spec fn flags_input_faults(scheme: Scheme, report: Report, input: Int, label: Str) -> Bool {
   opaque
   reading = meaning(scheme, label) else return true
   (if has_wrong_direction(scheme, reading, input) {
@@ -152,7 +151,7 @@ spec fn flags_broken_promises(scheme: Scheme, report: Report, input: Int, label:
 pub proof fn runs_stand_for_their_inputs(scheme: Scheme, report: Report) {
   require every run in report.runs { flags_own_faults(scheme, report.findings, run) }
   claim every run in report.runs {
-    every input in run.first..=run.last { flags_broken_promises(scheme, report, input, run.label) }
+    every input in run.first..=run.last { flags_input_faults(scheme, report, input, run.label) }
   }
 }
 

@@ -147,7 +147,7 @@ fn own_faults(scheme: Scheme, reading: Reading, run: Run) -> List<Fault> {
   match reading.shape {
     :parts(parts) => {
       wording = wording_faults(scheme, parts)
-      accuracy = accuracy_faults(scheme, parts, reading, run)
+      accuracy = input_faults(scheme, parts, reading, run)
       prove every kind: Untidy {
         wording.count(fault => fault == :untidy(kind)) == 0
           and accuracy.count(fault => fault == :untidy(kind)) == 0
@@ -162,7 +162,7 @@ fn own_faults(scheme: Scheme, reading: Reading, run: Run) -> List<Fault> {
 }
 
 // The faults that name an input.
-fn accuracy_faults(scheme: Scheme, parts: Parts, reading: Reading, run: Run) -> List<Fault> {
+fn input_faults(scheme: Scheme, parts: Parts, reading: Reading, run: Run) -> List<Fault> {
   quantity = reading.quantity
   promise = accuracy_of(scheme, parts, reading)
   ends = [run.first, run.last]

@@ -121,7 +121,6 @@ fn refuse_unclear_promise(promise: Accuracy) fails BadScheme {
   if promise.decimals > 0 { fail :significant_with_decimals }
 }
 
-// A frame is the text before a label and the text after it.
 fn Scheme.refuse_unclear_frames(self) fails BadScheme {
   claim succeeds == @has_clear_frames()
 

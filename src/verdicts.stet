@@ -165,7 +165,7 @@ pub spec fn is_own_fault(scheme: Scheme, reading: Reading, run: Run, fault: Faul
 pub spec fn has_own_faults(scheme: Scheme, reading: Reading, run: Run, faults: [Fault]) -> Bool {
   (if reading.shape is :parts(parts) { has_wording_faults(scheme, parts, faults) })
     and has_untidy_faults(scheme, reading, faults)
-    and has_accuracy_faults(scheme, reading, run, faults)
+    and has_input_faults(scheme, reading, run, faults)
 }
 
 pub spec fn has_untidy_faults(scheme: Scheme, reading: Reading, faults: [Fault]) -> Bool {
@@ -174,7 +174,8 @@ pub spec fn has_untidy_faults(scheme: Scheme, reading: Reading, faults: [Fault])
   }
 }
 
-spec fn has_accuracy_faults(scheme: Scheme, reading: Reading, run: Run, faults: [Fault]) -> Bool {
+// These are the four faults that name an input.
+spec fn has_input_faults(scheme: Scheme, reading: Reading, run: Run, faults: [Fault]) -> Bool {
   every input in run.first..=run.last {
     (if has_wrong_direction(scheme, reading, input) {
       faults.any(fault => fault is :wrong_direction(_))
@@ -392,7 +393,7 @@ pub proof fn ends_stand_for_the_run(scheme: Scheme, reading: Reading, run: Run) 
   }
 }
 
-// Any promise that the label breaks at this input, it also breaks at an end of the run.
+// Any fault that the label has for this input, it also has at an end of the run.
 spec fn ends_stand_for(scheme: Scheme, reading: Reading, run: Run, input: Int) -> Bool {
   (if has_wrong_direction(scheme, reading, input) {
     has_wrong_direction(scheme, reading, run.first)

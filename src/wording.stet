@@ -15,8 +15,8 @@ pub fn wording_faults(scheme: Scheme, parts: [Part]) -> List<Fault> {
   for at, part in parts {
     invariant every done in 0..at { verdicts.has_faults_of_part(scheme, parts, done, found) }
 
-    should_carry = at > 0 and fills_unit(scheme, part, parts[at - 1].rank)
-    if should_carry or is_over_limit(scheme, part) {
+    fills_previous_unit = at > 0 and fills_unit(scheme, part, parts[at - 1].rank)
+    if fills_previous_unit or is_late_by_itself(scheme, part) {
       found.push(:late_rollover(unit_name(scheme, part)))
     }
 
@@ -41,7 +41,8 @@ pub fn rollover_point(scheme: Scheme, rank: Size) -> i128? {
   i128(next.size)
 }
 
-fn is_over_limit(scheme: Scheme, part: Part) -> Bool {
+// The part is at its unit's limit or, if there's none, at the size of the next unit.
+fn is_late_by_itself(scheme: Scheme, part: Part) -> Bool {
   rollover_point(scheme, part.rank) is some(amount) and comes_to_at_least(scheme, part, amount)
 }
 

@@ -403,13 +403,13 @@ fn wording_faults(ladder: Ladder, rules: Rules, display: Display) -> List<Fault>
     word = Field { ..field, is_plural: field.is_plural and not display.is_clock }.word()
     whole = field.digits / 10.pow(field.places)
     fills_unit = ladder.sizes.map(size => field.thousandths(ladder) / 1000 >= size)
-    is_over_limit = if rules.units[field.rank]?.limit is some(limit) {
+    is_late_by_itself = if rules.units[field.rank]?.limit is some(limit) {
       whole >= limit
     } else {
       field.rank < 2 and fills_unit[field.rank + 1]
     }
 
-    if is_over_limit or (at > 0 and fills_unit[display.fields[at - 1].rank]) {
+    if is_late_by_itself or (at > 0 and fills_unit[display.fields[at - 1].rank]) {
       faults.push(:late_rollover(word))
     }
 
