@@ -5,8 +5,8 @@ import big { Integer, power }
 import ./accuracy { Accuracy }
 import ./quantity { Quantity }
 import ./schemes { Scheme }
-import ./verdicts { late_from }
-import ./wording { rollover_point }
+import ./verdicts
+import ./wording { late_from }
 
 part lemmas/carrying
 
@@ -22,7 +22,7 @@ pub fn carries(scheme: Scheme, promise: Accuracy, rank: Size, shown: Quantity, i
   rounding = promise.rounding else return false
   if shown.places > 0 and not rounding.allows_last_digit(shown, size, input) { return false }
 
-  late = rollover_point(scheme, rank - 1) else panic("there's a unit after that one")
+  late = late_from(scheme, rank - 1) else panic("there's a unit after that one")
   promise.rounds_as_far_as(Integer.from_i128(late), input.abs(), scheme.units[rank - 1].size)
 }
 
@@ -39,7 +39,7 @@ pub spec fn is_carry(
   rounding = promise.rounding else return false
   unit = scheme.units.get(rank) else return false
   before = scheme.units.get(rank - 1) else return false
-  late = late_from(scheme, rank - 1) else return false
+  late = verdicts.late_from(scheme, rank - 1) else return false
   label = shown.digits.value()
   scale = power(10, shown.places)
   ((label == unit.size * scale and 0 < input < unit.size)

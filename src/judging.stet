@@ -117,7 +117,7 @@ fn judge_run(scheme: Scheme, run: Run, edit peak: Peak?) -> List<Fault> {
 fn is_lower(reading: Reading, other: Reading) -> Bool {
   claim result == counts_as_less(reading, other)
 
-  if lean(reading) < lean(other) {
+  if nudge(reading) < nudge(other) {
     not other.quantity.is_less_than(reading.quantity)
   } else {
     reading.quantity.is_less_than(other.quantity)
@@ -125,7 +125,9 @@ fn is_lower(reading: Reading, other: Reading) -> Bool {
 }
 
 // Whether the label counts as just under its quantity (-1), just over it (1) or neither.
-fn lean(reading: Reading) -> Int {
+fn nudge(reading: Reading) -> Int {
+  claim result == verdicts.nudge(reading)
+
   inside = match reading.qualifier?.means {
     some(:less_than) => -1
     some(:more_than) => 1
@@ -164,7 +166,7 @@ fn own_faults(scheme: Scheme, reading: Reading, run: Run) -> List<Fault> {
 // The faults that name an input.
 fn input_faults(scheme: Scheme, parts: Parts, reading: Reading, run: Run) -> List<Fault> {
   quantity = reading.quantity
-  promise = accuracy_of(scheme, parts, reading)
+  promise = promise_for(scheme, reading, parts)
   ends = [run.first, run.last]
   var faults = List<Fault>()
   if ends.first_where(end => not points_to(scheme, reading, end)) is some(input) {
@@ -175,7 +177,7 @@ fn input_faults(scheme: Scheme, parts: Parts, reading: Reading, run: Run) -> Lis
     faults.push(:false_bound(input))
   }
 
-  if ends.first_where(end => not is_rounding(scheme, promise, parts, quantity, end))
+  if ends.first_where(end => not is_true_rounding(scheme, promise, parts, quantity, end))
       is some(input) {
     faults.push(:misleading_precision(input))
   }
@@ -187,7 +189,9 @@ fn input_faults(scheme: Scheme, parts: Parts, reading: Reading, run: Run) -> Lis
   faults
 }
 
-fn accuracy_of(scheme: Scheme, parts: Parts, reading: Reading) -> Accuracy {
+fn promise_for(scheme: Scheme, reading: Reading, parts: Parts) -> Accuracy {
+  claim result == verdicts.promise_for(scheme, reading, parts)
+
   if reading.qualifier is some(bound) and bound.is_bound() {
     Accuracy {
       rounding: none,
@@ -201,7 +205,7 @@ fn accuracy_of(scheme: Scheme, parts: Parts, reading: Reading) -> Accuracy {
 }
 
 // Whether the label is the promised rounding of the input, or a carry.
-fn is_rounding(
+fn is_true_rounding(
   scheme: Scheme,
   promise: Accuracy,
   parts: Parts,
@@ -225,12 +229,12 @@ fn points_to(scheme: Scheme, reading: Reading, input: Int) -> Bool {
   if input == 0 { return true }
   side: Side = if input < 0 { :negative } else { :positive }
   if reading.direction is some(direction) { return direction.side == side }
-  if is_minus_listed(scheme, reading) { return side is :negative }
+  if has_listed_minus(scheme, reading) { return side is :negative }
   reading.quantity.digits.is_zero() or scheme.directions.all(direction => direction.side != side)
 }
 
 // "-5" reads with no direction, since that's tried first, even if the scheme lists "-…" as one.
-fn is_minus_listed(scheme: Scheme, reading: Reading) -> Bool {
+fn has_listed_minus(scheme: Scheme, reading: Reading) -> Bool {
   claim result == verdicts.has_listed_minus(scheme, reading)
 
   reading.has_minus()

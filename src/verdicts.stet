@@ -198,7 +198,7 @@ pub spec fn counts_as_less(a: Reading, b: Reading) -> Bool {
 }
 
 // "Less than" is just under the quantity inside it, and "more than" just over, before any negating.
-spec fn nudge(reading: Reading) -> Int {
+pub spec fn nudge(reading: Reading) -> Int {
   means = reading.qualifier?.means
   sign = grammar.sign_of_direction(reading)
   if means == :less_than { -sign } else if means == :more_than { sign } else { 0 }
@@ -376,7 +376,7 @@ pub spec fn is_inaccurate(scheme: Scheme, reading: Reading, input: Int) -> Bool 
 
 // A bound promises no rounding, and only its own limits on the error. Only a label of one number is
 // promised significant digits, and a clock has at least two.
-spec fn promise_for(scheme: Scheme, reading: Reading, parts: Parts) -> Accuracy {
+pub spec fn promise_for(scheme: Scheme, reading: Reading, parts: Parts) -> Accuracy {
   if reading.qualifier is some(Qualifier { means, max_error, max_relative_error, .. })
       and means != :about {
     return Accuracy { rounding: none, max_error, max_relative_error }

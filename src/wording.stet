@@ -32,7 +32,7 @@ pub fn wording_faults(scheme: Scheme, parts: [Part]) -> List<Fault> {
 }
 
 // The least amount that's a late rollover in the unit with that rank, if any is.
-pub fn rollover_point(scheme: Scheme, rank: Size) -> i128? {
+pub fn late_from(scheme: Scheme, rank: Size) -> i128? {
   claim result == verdicts.late_from(scheme, rank)
 
   unit = scheme.units[rank]
@@ -43,7 +43,7 @@ pub fn rollover_point(scheme: Scheme, rank: Size) -> i128? {
 
 // The part is at its unit's limit or, if there's none, at the size of the next unit.
 fn is_late_by_itself(scheme: Scheme, part: Part) -> Bool {
-  rollover_point(scheme, part.rank) is some(amount) and comes_to_at_least(scheme, part, amount)
+  late_from(scheme, part.rank) is some(amount) and comes_to_at_least(scheme, part, amount)
 }
 
 fn fills_unit(scheme: Scheme, part: Part, rank: Size) -> Bool {

@@ -18,7 +18,7 @@ pub proof fn nearer_inputs_carry(
   require 0 < far <= near < scheme.units[rank].size or -scheme.units[rank].size < near <= far < 0
   claim is_carry(scheme, promise, rank, shown, near)
 
-  if rank >= 1 and late_from(scheme, rank - 1) is some(late) {
+  if rank >= 1 and verdicts.late_from(scheme, rank - 1) is some(late) {
     more_may_reach(promise, late, far.abs(), near.abs(), scheme.units[rank - 1].size)
   }
 }
