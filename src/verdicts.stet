@@ -1,140 +1,20 @@
 // When a label deserves each fault, defined without the code that judges it. None of this runs.
+// Where the code has a function of the same name, it's written separately, so that one slip can't
+// change both.
 
 import big { power }
-import ./accuracy { Accuracy, limits_have_no_gap, one_is_exact, rounding_has_no_gap }
-import ./carrying { a_carry_never_misleads, is_carry, nearer_inputs_carry }
+import ./accuracy { Accuracy }
+import ./carrying { is_carry }
 import ./faults { Fault }
 import ./framing { Qualifier, Side }
 import ./grammar
 import ./quantity { Quantity, is_less }
 import ./reading { Part, Parts, Reading, read_label }
 import ./schemes { Scheme }
-import ./significance { a_rounding_never_misleads }
 import ./sweeping { Run }
 import ./tidiness { Untidy }
 
-// What the label reads as, or none if it's unreadable.
-pub fn meaning(scheme: Scheme, label: Str) -> Reading? {
-  read_label(scheme, label) catch _ { return none }
-}
-
-pub proof fn allowing_keeps_the_meaning(scheme: Scheme, kinds: List<Untidy>, label: Str) {
-  claim identical(meaning(Scheme { ..scheme, allows_untidy: kinds }, label), meaning(scheme, label))
-}
-
-// A label that reads without the scheme's directions and qualifiers reads the same with them.
-pub proof fn framing_keeps_the_meaning(scheme: Scheme, label: Str) {
-  spec plain = Scheme { ..scheme, directions: [], qualifiers: [] }
-
-  claim if meaning(plain, label) returns without and meaning(scheme, label) returns framed {
-    if without is some(bare) {
-      framed is some(reading)
-        and reading.direction is none
-        and reading.qualifier is none
-        and reading.quantity == bare.quantity
-        and identical(reading.shape, bare.shape)
-        and reading.minus == bare.minus
-    }
-  }
-
-  prove if grammar.bare_meaning(plain, label) returns a
-      and grammar.bare_meaning(scheme, label) returns b {
-    identical(a, b)
-  }
-}
-
-// With none of them, no label has a wrong direction or a false bound, and only quantities are
-// ordered.
-pub proof fn no_framing_adds_no_fault(scheme: Scheme, label: Str, other: Str, input: Int) {
-  require scheme.directions.size == 0, scheme.qualifiers.size == 0
-  claim if meaning(scheme, label) is some(a) {
-    not has_wrong_direction(scheme, a, input)
-      and not has_false_bound(a, input)
-      and if meaning(scheme, other) is some(b) {
-        counts_as_less(a, b) == is_less(a.quantity, b.quantity)
-      }
-  }
-}
-
-// These are about the harm, in terms of the signed quantity that a person would take from the
-// label, and not of the rules.
-
-// A label with a direction never passes if it's across zero from its input, and is never blamed if
-// it's on the same side.
-pub proof fn a_direction_never_misleads(scheme: Scheme, label: Str, input: Int) {
-  claim if meaning(scheme, label) is some(reading) and reading.direction is not none {
-    agreement = reading.quantity.digits.value() * input
-    (if agreement < 0 { has_wrong_direction(scheme, reading, input) })
-      and if agreement > 0 { not has_wrong_direction(scheme, reading, input) }
-  }
-}
-
-// A negative label whose own minus sign is listed is blamed for just the positive inputs, whatever
-// qualifier it has. A positive label is never blamed for one, unless the scheme has a positive
-// direction to give it.
-pub proof fn a_listed_minus_never_misleads(scheme: Scheme, label: Str, input: Int) {
-  claim if meaning(scheme, label) is some(reading)
-      and reading.shape is :parts(_)
-      and reading.direction is none {
-    digits = reading.quantity.digits.value()
-    is_blamed = has_wrong_direction(scheme, reading, input)
-    (if digits < 0 and has_listed_minus(scheme, reading) { is_blamed == (input > 0) })
-      and if digits > 0 and input > 0 and is_blamed {
-        any direction in scheme.directions { direction.side == :positive }
-      }
-  }
-}
-
-// For an input on the label's side of zero, a bound passes just when it's right about which of the
-// two is further from zero.
-pub proof fn a_bound_never_misleads(scheme: Scheme, label: Str, input: Int) {
-  claim if meaning(scheme, label) is some(reading)
-      and reading.quantity.digits.value() * input > 0
-      and reading.qualifier is some(bound)
-      and bound.means != :about {
-    excess =
-      input.abs() * power(10, reading.quantity.places) - reading.quantity.digits.value().abs()
-    (not has_false_bound(reading, input))
-      == if excess == 0 {
-        bound.means is :at_least | :at_most
-      } else {
-        (excess > 0) == (bound.means is :at_least | :more_than)
-      }
-  }
-}
-
-// Under significant digits, a label of one number that passes is zero only for 0, and otherwise on
-// its input's side of zero. It's off by less than one part in 10^(count - 1), unless it's a carry
-// from a unit that has a limit of its own.
-pub proof fn a_true_rounding_is_close(
-  scheme: Scheme,
-  promise: Accuracy,
-  parts: Parts,
-  shown: Quantity,
-  input: Int,
-) {
-  require parts.size == 1, parts[0].rank < scheme.units.size, promise.rounding is not none
-
-  spec rank = parts[0].rank
-  spec digits = shown.digits.value()
-  spec truth = input * power(10, shown.places)
-  spec is_excused =
-    is_carry(scheme, promise, rank, shown, input) and scheme.units.get(rank - 1)?.limit is not none
-
-  claim if promise.significant_digits is some(count)
-      and is_true_rounding(scheme, promise, parts, shown, input) {
-    (digits < 0) == (input < 0)
-      and (digits == 0) == (input == 0)
-      and if input != 0 and not is_excused {
-        (digits - truth).abs() * power(10, count - 1) < truth.abs()
-      }
-  }
-
-  if promise.rounding is some(rounding) and promise.significant_digits is some(count) {
-    a_rounding_never_misleads(rounding, count, shown, scheme.units[rank].size, input)
-    a_carry_never_misleads(scheme, promise, rank, shown, input)
-  }
-}
+part theorems, lemmas/verdicts
 
 pub spec fn is_deserved(scheme: Scheme, run: Run, fault: Fault) -> Bool {
   match fault {
@@ -144,6 +24,11 @@ pub spec fn is_deserved(scheme: Scheme, run: Run, fault: Fault) -> Bool {
     else =>
       meaning(scheme, run.label) is some(reading) and is_own_fault(scheme, reading, run, fault)
   }
+}
+
+// What the label reads as, or none if it's unreadable.
+pub fn meaning(scheme: Scheme, label: Str) -> Reading? {
+  read_label(scheme, label) catch _ { return none }
 }
 
 // A fault that a readable label deserves whatever the other labels are.
@@ -158,33 +43,6 @@ pub spec fn is_own_fault(scheme: Scheme, reading: Reading, run: Run, fault: Faul
       reading.shape is :parts(parts) and is_wording_fault(scheme, parts, fault)
     :untidy(kind) => is_untidy(scheme, reading, kind)
     :unreadable(_) | :backward_step(_) => false
-  }
-}
-
-// The faults leave out none of the label's own, for any input in the run.
-pub spec fn has_own_faults(scheme: Scheme, reading: Reading, run: Run, faults: [Fault]) -> Bool {
-  (if reading.shape is :parts(parts) { has_wording_faults(scheme, parts, faults) })
-    and has_untidy_faults(scheme, reading, faults)
-    and has_input_faults(scheme, reading, run, faults)
-}
-
-pub spec fn has_untidy_faults(scheme: Scheme, reading: Reading, faults: [Fault]) -> Bool {
-  every kind: Untidy {
-    if is_untidy(scheme, reading, kind) { faults.count(fault => fault == :untidy(kind)) == 1 }
-  }
-}
-
-// These are the four faults that name an input.
-spec fn has_input_faults(scheme: Scheme, reading: Reading, run: Run, faults: [Fault]) -> Bool {
-  every input in run.first..=run.last {
-    (if has_wrong_direction(scheme, reading, input) {
-      faults.any(fault => fault is :wrong_direction(_))
-    })
-      and (if has_false_bound(reading, input) { faults.any(fault => fault is :false_bound(_)) })
-      and (if is_misleading(scheme, reading, input) {
-        faults.any(fault => fault is :misleading_precision(_))
-      })
-      and if is_inaccurate(scheme, reading, input) { faults.any(fault => fault is :inaccurate(_)) }
   }
 }
 
@@ -213,21 +71,6 @@ pub spec fn is_wording_fault(scheme: Scheme, parts: [Part], fault: Fault) -> Boo
       else => false
     }
   }
-}
-
-pub spec fn has_wording_faults(scheme: Scheme, parts: [Part], faults: [Fault]) -> Bool {
-  (every at in 0..parts.size { has_faults_of_part(scheme, parts, at, faults) })
-    and if is_early(scheme, parts) { faults.any(fault => fault is :early_rollover(_)) }
-}
-
-pub spec fn has_faults_of_part(scheme: Scheme, parts: [Part], at: Int, faults: [Fault]) -> Bool {
-  part = parts.get(at) else return true
-  (if is_late(scheme, parts, at) {
-    faults.any(fault => fault is :late_rollover(word) and names(scheme, word, part))
-  })
-    and if has_wrong_form(scheme, part) {
-      faults.any(fault => fault is :wrong_form(word) and names(scheme, word, part))
-    }
 }
 
 // The part fills one of the unit before it, or reaches its limit, or with no limit, the next unit.
@@ -386,94 +229,46 @@ pub spec fn promise_for(scheme: Scheme, reading: Reading, parts: Parts) -> Accur
   if parts is [_] { promise } else { Accuracy { ..promise, significant_digits: none } }
 }
 
-pub proof fn ends_stand_for_the_run(scheme: Scheme, reading: Reading, run: Run) {
-  require scheme.has_sound_units(), grammar.adds_up(scheme, reading)
-  claim every input in run.first..=run.last { ends_stand_for(scheme, reading, run, input) } by {
-    ends_stand_for_one(scheme, reading, run, input)
-  }
+// The rest say when a list of faults is complete.
+
+// The faults leave out none of the label's own, for any input in the run.
+pub spec fn has_own_faults(scheme: Scheme, reading: Reading, run: Run, faults: [Fault]) -> Bool {
+  (if reading.shape is :parts(parts) { has_wording_faults(scheme, parts, faults) })
+    and has_untidy_faults(scheme, reading, faults)
+    and has_input_faults(scheme, reading, run, faults)
 }
 
-// Any fault that the label has for this input, it also has at an end of the run.
-spec fn ends_stand_for(scheme: Scheme, reading: Reading, run: Run, input: Int) -> Bool {
-  (if has_wrong_direction(scheme, reading, input) {
-    has_wrong_direction(scheme, reading, run.first)
-      or has_wrong_direction(scheme, reading, run.last)
+pub spec fn has_wording_faults(scheme: Scheme, parts: [Part], faults: [Fault]) -> Bool {
+  (every at in 0..parts.size { has_faults_of_part(scheme, parts, at, faults) })
+    and if is_early(scheme, parts) { faults.any(fault => fault is :early_rollover(_)) }
+}
+
+pub spec fn has_faults_of_part(scheme: Scheme, parts: [Part], at: Int, faults: [Fault]) -> Bool {
+  part = parts.get(at) else return true
+  (if is_late(scheme, parts, at) {
+    faults.any(fault => fault is :late_rollover(word) and names(scheme, word, part))
   })
-    and (if has_false_bound(reading, input) {
-      has_false_bound(reading, run.first) or has_false_bound(reading, run.last)
-    })
-    and (if is_misleading(scheme, reading, input) {
-      is_misleading(scheme, reading, run.first) or is_misleading(scheme, reading, run.last)
-    })
-    and if is_inaccurate(scheme, reading, input) {
-      is_inaccurate(scheme, reading, run.first) or is_inaccurate(scheme, reading, run.last)
+    and if has_wrong_form(scheme, part) {
+      faults.any(fault => fault is :wrong_form(word) and names(scheme, word, part))
     }
 }
 
-proof fn ends_stand_for_one(scheme: Scheme, reading: Reading, run: Run, input: Int) {
-  require scheme.has_sound_units(), grammar.adds_up(scheme, reading), run.first <= input <= run.last
-  claim ends_stand_for(scheme, reading, run, input)
-
-  if reading.shape is :parts(parts) {
-    shown = reading.quantity
-    promise = promise_for(scheme, reading, parts)
-
-    // No label shows part of a step, which rounding_has_no_gap requires.
-    grammar.is_zero_or_a_step(scheme, parts, shown.digits.value().abs(), shown.places)
-
-    // A promise that's kept at both ends is kept between them.
-    true_roundings_have_no_gap(scheme, promise, parts, shown, run.first, input, run.last)
-    limits_have_no_gap(promise, shown, run.first, input, run.last)
+pub spec fn has_untidy_faults(scheme: Scheme, reading: Reading, faults: [Fault]) -> Bool {
+  every kind: Untidy {
+    if is_untidy(scheme, reading, kind) { faults.count(fault => fault == :untidy(kind)) == 1 }
   }
 }
 
-proof fn true_roundings_have_no_gap(
-  scheme: Scheme,
-  promise: Accuracy,
-  parts: Parts,
-  shown: Quantity,
-  first: Int,
-  input: Int,
-  last: Int,
-) {
-  spec rank = parts[parts.size - 1].rank
-
-  require rank < scheme.units.size, first <= input <= last
-  require shown.digits.value() == 0 or shown.digits.value().abs() >= scheme.units[rank].size
-
-  claim if is_true_rounding(scheme, promise, parts, shown, first)
-      and is_true_rounding(scheme, promise, parts, shown, last) {
-    is_true_rounding(scheme, promise, parts, shown, input)
-  }
-
-  size = scheme.units[rank].size
-  rounding_has_no_gap(promise, shown, size, first, input, last)
-
-  // The carries and the roundings meet at the input that the label shows exactly.
-  first_carries = is_carry(scheme, promise, rank, shown, first)
-  last_carries = is_carry(scheme, promise, rank, shown, last)
-  if first_carries or last_carries {
-    exact = if shown.digits.value() < 0 { -size } else { size }
-
-    // An end that carries lies between that input and zero.
-    prove if first_carries { 0 < first < exact or exact < first < 0 }
-    prove if last_carries { 0 < last < exact or exact < last < 0 }
-    one_is_exact(promise, shown, size, exact)
-    if first_carries and 0 < input < exact {
-      nearer_inputs_carry(scheme, promise, rank, shown, first, input)
-    }
-
-    // Below zero, it's the last input that's furthest from the label.
-    if last_carries and exact < input < 0 {
-      nearer_inputs_carry(scheme, promise, rank, shown, last, input)
-    }
-
-    if input <= exact {
-      rounding_has_no_gap(promise, shown, size, first, input, exact)
-    }
-
-    if input >= exact {
-      rounding_has_no_gap(promise, shown, size, exact, input, last)
-    }
+// These are the four faults that name an input.
+spec fn has_input_faults(scheme: Scheme, reading: Reading, run: Run, faults: [Fault]) -> Bool {
+  every input in run.first..=run.last {
+    (if has_wrong_direction(scheme, reading, input) {
+      faults.any(fault => fault is :wrong_direction(_))
+    })
+      and (if has_false_bound(reading, input) { faults.any(fault => fault is :false_bound(_)) })
+      and (if is_misleading(scheme, reading, input) {
+        faults.any(fault => fault is :misleading_precision(_))
+      })
+      and if is_inaccurate(scheme, reading, input) { faults.any(fault => fault is :inaccurate(_)) }
   }
 }
