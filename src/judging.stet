@@ -1,11 +1,11 @@
-// Turns the runs of a sweep into findings.
+// Turns the runs of a sweep into findings. It gathers the faults that other modules find in each
+// label, and tracks backward steps, which depend on the labels before.
 
-import ./accuracy { Accuracy }
-import ./carrying { carries }
+import ./bounds { is_within_bound, nudge }
+import ./directions { points_to }
 import ./faults { Fault }
-import ./framing { Direction, Side }
 import ./grammar
-import ./quantity { Quantity }
+import ./precision { is_true_rounding, promise_for }
 import ./quoting { quoted }
 import ./reading { Parts, Reading, read_label }
 import ./schemes { Scheme }
@@ -124,19 +124,6 @@ fn is_lower(reading: Reading, other: Reading) -> Bool {
   }
 }
 
-// Whether the label counts as just under its quantity (-1), just over it (1) or neither.
-fn nudge(reading: Reading) -> Int {
-  claim result == verdicts.nudge(reading)
-
-  inside = match reading.qualifier?.means {
-    some(:less_than) => -1
-    some(:more_than) => 1
-    else => 0
-  }
-
-  if reading.is_negated() { -inside } else { inside }
-}
-
 // The faults that don't depend on any other run.
 fn own_faults(scheme: Scheme, reading: Reading, run: Run) -> List<Fault> {
   claim every fault in result { is_own_fault(scheme, reading, run, fault) }
@@ -149,13 +136,13 @@ fn own_faults(scheme: Scheme, reading: Reading, run: Run) -> List<Fault> {
   match reading.shape {
     :parts(parts) => {
       wording = wording_faults(scheme, parts)
-      accuracy = input_faults(scheme, parts, reading, run)
+      of_inputs = input_faults(scheme, parts, reading, run)
       prove every kind: Untidy {
         wording.count(fault => fault == :untidy(kind)) == 0
-          and accuracy.count(fault => fault == :untidy(kind)) == 0
+          and of_inputs.count(fault => fault == :untidy(kind)) == 0
       }
 
-      wording + untidy_faults(scheme, reading) + accuracy
+      wording + untidy_faults(scheme, reading) + of_inputs
     }
     :phrase(phrase) if run.first < phrase.from => [:inaccurate(run.first)]
     :phrase(phrase) if run.last > phrase.to => [:inaccurate(run.last)]
@@ -187,76 +174,6 @@ fn input_faults(scheme: Scheme, parts: Parts, reading: Reading, run: Run) -> Lis
   }
 
   faults
-}
-
-fn promise_for(scheme: Scheme, reading: Reading, parts: Parts) -> Accuracy {
-  claim result == verdicts.promise_for(scheme, reading, parts)
-
-  if reading.qualifier is some(bound) and bound.is_bound() {
-    Accuracy {
-      rounding: none,
-      max_error: bound.max_error,
-      max_relative_error: bound.max_relative_error,
-    }
-  } else {
-    promise = scheme.units[parts[0].rank].accuracy else scheme.accuracy
-    if parts.size == 1 { promise } else { Accuracy { ..promise, significant_digits: none } }
-  }
-}
-
-// Whether the label is the promised rounding of the input, or a carry.
-fn is_true_rounding(
-  scheme: Scheme,
-  promise: Accuracy,
-  parts: Parts,
-  shown: Quantity,
-  input: Int,
-) -> Bool {
-  claim result == verdicts.is_true_rounding(scheme, promise, parts, shown, input)
-
-  last = parts[parts.size - 1]
-  unit_size = scheme.units[last.rank].size
-  (promise.allows_decimals(last.numeral) and promise.allows_digits(shown, unit_size, input))
-    or (parts.size == 1 and carries(scheme, promise, last.rank, shown, input))
-}
-
-// Whether the label's direction, or its lack of one, suits the input.
-fn points_to(scheme: Scheme, reading: Reading, input: Int) -> Bool {
-  claim if reading.shape is :parts(_) {
-    result == not verdicts.has_wrong_direction(scheme, reading, input)
-  }
-
-  if input == 0 { return true }
-  side: Side = if input < 0 { :negative } else { :positive }
-  if reading.direction is some(direction) { return direction.side == side }
-  if has_listed_minus(scheme, reading) { return side is :negative }
-  reading.quantity.digits.is_zero() or scheme.directions.all(direction => direction.side != side)
-}
-
-// "-5" reads with no direction, since that's tried first, even if the scheme lists "-…" as one.
-fn has_listed_minus(scheme: Scheme, reading: Reading) -> Bool {
-  claim result == verdicts.has_listed_minus(scheme, reading)
-
-  reading.has_minus()
-    and scheme.directions.has(Direction { before: reading.minus, side: :negative })
-}
-
-// Whether the label's bound, if it has one, is true of the input.
-fn is_within_bound(reading: Reading, input: Int) -> Bool {
-  qualifier = reading.qualifier else return true
-  truth = Quantity.from_int(input)
-  var is_below = truth.is_less_than(reading.quantity)
-  var is_above = reading.quantity.is_less_than(truth)
-
-  // The quantity is already negated, and the smallest Int can't be, so the order is turned around.
-  if reading.is_negated() { swap(edit is_below, edit is_above) }
-  match qualifier.means {
-    :at_least => not is_below
-    :more_than => is_above
-    :at_most => not is_above
-    :less_than => is_below
-    :about => true
-  }
 }
 
 // The claims are written in terms of these definitions.
