@@ -4,9 +4,8 @@ import labelcheck {
   Accuracy, Direction, Options, Positive, Qualifier, Rounding, Scheme, SignificantDigits, Unit,
   check,
 }
-import ./directions { faults, faults_of }
 import ./division { Decimals, decimal_roundings, roundings }
-import ./significance { is_right, only_misleads, promising }
+import ./helpers { faults, faults_of, is_right, only_misleads, promising }
 
 fn two_digit_times() -> Scheme { promising(Scheme.durations(), 2) }
 

@@ -1,7 +1,7 @@
 // Labels that are promised some trimmed decimals, such as "1.2 KB" and "2 KB".
 
 import labelcheck { Accuracy, Options, Qualifier, Scheme, Unit, check }
-import ./significance { is_right, only_misleads }
+import ./helpers { is_right, only_misleads }
 
 fn trimming(scheme: Scheme, decimals: u8) -> Scheme {
   Scheme { ..scheme, accuracy: Accuracy { decimals } }

@@ -1,27 +1,11 @@
 // Labels that say which side of zero they're on, such as "5 minutes ago" and "in 2 hours".
 
 import labelcheck {
-  Accuracy, BadScheme, Direction, Fault, Finding, Options, Phrase, Qualifier, Quantity, Report, Run,
+  Accuracy, BadScheme, Direction, Finding, Options, Phrase, Qualifier, Quantity, Report, Run,
   Scheme, Unit, Unreadable, check, read_label,
 }
+import ./helpers { faults, faults_of, time_scheme }
 import ./labels { Minus }
-
-pub fn time_scheme() -> Scheme {
-  Scheme {
-    ..Scheme.durations(),
-    accuracy: Accuracy { rounding: :toward_zero },
-    directions: [
-      Direction { after: " ago", side: :negative },
-      Direction { before: "in ", side: :positive },
-    ],
-  }
-}
-
-pub fn faults(report: Report) -> List<Fault> { report.findings.flat_map(finding => finding.faults) }
-
-pub fn faults_of(scheme: Scheme, label: Str, input: Int) -> List<Fault> {
-  faults(check(scheme, _ => label, Options { from: input, to: input }))
-}
 
 fn relative_time(seconds: Int, is_past: Bool) -> Text {
   span = if seconds.abs() < 60 {

@@ -2,7 +2,7 @@
 // nothing with the package's arithmetic.
 
 import labelcheck { Accuracy, Positive, Rounding, Scheme, SignificantDigits, Unit }
-import ./directions { faults_of }
+import ./helpers { faults_of }
 
 // The number digits * 10^exponent.
 pub data Number { digits: i128, exponent: Int }

@@ -3,8 +3,7 @@
 import labelcheck {
   Accuracy, Options, Quantity, Scheme, Share, Unfinished, Unit, check, read_label,
 }
-import ./directions { faults_of }
-import ./significance { is_right, only_misleads }
+import ./helpers { faults_of, is_right, only_misleads }
 
 test "1 MB passes for 500,000, unless the error has a limit" {
   var scheme = Scheme.decimal_bytes()

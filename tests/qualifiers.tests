@@ -4,7 +4,7 @@ import labelcheck {
   Accuracy, BadScheme, Fault, Finding, Options, Phrase, Probe, Qualifier, Quantity, Relation,
   Report, Run, Scheme, Share, Unreadable, check, read_label,
 }
-import ./directions { faults, faults_of, time_scheme }
+import ./helpers { faults, faults_of, time_scheme }
 
 fn qualified_time_scheme() -> Scheme {
   Scheme {

@@ -1,26 +1,9 @@
 // Labels that are promised some significant digits, such as "1.2K", "12K" and "120K".
 
 import labelcheck {
-  Accuracy, BadScheme, Direction, Finding, Options, Phrase, Qualifier, Rounding, Scheme, Share,
-  SignificantDigits, Unit, check,
+  Accuracy, BadScheme, Direction, Finding, Options, Phrase, Qualifier, Scheme, Share, Unit, check,
 }
-import ./directions { faults_of }
-
-pub fn promising(
-  scheme: Scheme,
-  count: SignificantDigits,
-  rounding: Rounding = :nearest,
-) -> Scheme {
-  Scheme { ..scheme, accuracy: Accuracy { rounding, significant_digits: count } }
-}
-
-pub fn is_right(scheme: Scheme, label: Str, input: Int) -> Bool {
-  faults_of(scheme, label, input) == []
-}
-
-pub fn only_misleads(scheme: Scheme, label: Str, input: Int) -> Bool {
-  faults_of(scheme, label, input) == [:misleading_precision(input)]
-}
+import ./helpers { faults_of, is_right, only_misleads, promising }
 
 // For counts from 10,000 to 990,000.
 fn two_digits(count: Int) -> Text {

@@ -3,6 +3,7 @@
 import labelcheck {
   Accuracy, Fault, Options, Phrase, Probe, Quantity, Report, Run, Scheme, Unit, Untidy, check,
 }
+import ./helpers { faults, faults_of }
 
 fn clock_scheme() -> Scheme {
   Scheme {
@@ -13,12 +14,6 @@ fn clock_scheme() -> Scheme {
 }
 
 fn offenders(report: Report) -> List<Run> { report.findings.map(finding => finding.run) }
-
-fn faults(report: Report) -> List<Fault> { report.findings.flat_map(finding => finding.faults) }
-
-fn faults_of(scheme: Scheme, label: Str, input: Int) -> List<Fault> {
-  faults(check(scheme, _ => label, Options { from: input, to: input }))
-}
 
 fn clock_that_pads_ten(input: Int) -> Text {
   seconds = input % 60
