@@ -100,7 +100,7 @@ data Framing {
 }
 
 // What one label has around it.
-data Frame { side: Side? = none, means: Relation? = none }
+data Frames { direction: Direction? = none, means: Relation? = none }
 
 data Formatter {
   ladder: Ladder,
@@ -119,12 +119,14 @@ data Formatter {
   framing: Framing?,
 }
 
-type Output = garbage | phrase(Phrase) | numbers(Display, Frame)
+type Output = garbage | phrase(Phrase) | numbers(Display, Frames)
 
 table direction_for(side: Side) -> Direction {
   :negative => Direction { after: " ago", side }
   :positive => Direction { before: "in ", side }
 }
+
+fn minus_direction(minus: Minus) -> Direction { Direction { before: minus.sign, side: :negative } }
 
 table qualifier_for(means: Relation) -> Qualifier {
   :at_least  => Qualifier { after: "+", means }
@@ -151,12 +153,12 @@ fn Framing.side_for(self, is_negative: Bool, is_zero: Bool) -> Side? {
   if @sides().has(side) { side } else { none }
 }
 
-fn Frame.is_bound(self) -> Bool { @means is not none and @means != :about }
+fn Frames.is_bound(self) -> Bool { @means is not none and @means != :about }
 
-fn Frame.around(self, inside: Str) -> Text {
+fn Frames.around(self, inside: Str) -> Text {
   var label: Text = inside
   if @means.map(qualifier_for) is some(texts) { label = texts.before + label + texts.after }
-  if @side.map(direction_for) is some(texts) { label = texts.before + label + texts.after }
+  if @direction is some(texts) { label = texts.before + label + texts.after }
   label
 }
 
@@ -179,7 +181,7 @@ fn Formatter.ranks(self, amount: i128) -> List<Size> {
   }
 }
 
-// Only the last field is rounded, and it never carries, so it may come to "1h 60m".
+// What the input's label shows. The label is written from this, and the model is told it.
 fn Formatter.output(self, input: Int) -> Output {
   offset = input - @first_input()
   if offset == @garbles { return :garbage }
@@ -188,6 +190,31 @@ fn Formatter.output(self, input: Int) -> Output {
   }
 
   amount = if @wraps_at is some(last) { @first_input() + offset % (last + 1) } else { input }
+  var display = @display(amount)
+  framing = @framing else return :numbers(display, Frames {})
+  side = framing.side_for(amount < 0, display.thousandths(@ladder) == 0)
+  var frames = Frames {
+    direction: side.map(direction_for),
+    means: framing.relations[offset / framing.stride % 3],
+  }
+
+  if side is not none {
+    if framing.pointing is not :as_well_as_minus_sign { display.is_negative = false }
+  } else if frames.means == :at_least and @has_listed_minus(display) {
+    // A minus sign can't be read inside a bound, so that of "-5 eggs+" is its direction.
+    frames.direction = minus_direction(@style.minus)
+    display.is_negative = false
+  }
+
+  :numbers(display, frames)
+}
+
+fn Formatter.has_listed_minus(self, display: Display) -> Bool {
+  display.is_negative and @framing?.listed_minus == @style.minus
+}
+
+// Only the last field is rounded, and the others aren't adjusted, so it may come to "1h 60m".
+fn Formatter.display(self, amount: Int) -> Display {
   ranks = @ranks(distance(amount, 0))
   var fields = List<Field>(), rest = amount
   for rank in ranks {
@@ -202,14 +229,7 @@ fn Formatter.output(self, input: Int) -> Output {
   }
 
   is_clock = @layout is :clock | :short_clock
-  var display = Display { is_negative: amount < 0 and not @drops_sign, fields, is_clock }
-  framing = @framing else return :numbers(display, Frame {})
-  side = framing.side_for(amount < 0, display.thousandths(@ladder) == 0)
-  if side is not none and framing.pointing is not :as_well_as_minus_sign {
-    display.is_negative = false
-  }
-
-  :numbers(display, Frame { side, means: framing.relations[offset / framing.stride % 3] })
+  Display { is_negative: amount < 0 and not @drops_sign, fields, is_clock }
 }
 
 fn Formatter.round_off(self, digits: i128, count: Count) -> i128 {
@@ -223,24 +243,8 @@ fn Formatter.label(self, input: Int) -> Text {
   match @output(input) {
     :garbage => "NaN"
     :phrase(phrase) => phrase.label
-    :numbers(display, frame) => frame.around(@style.write(display))
+    :numbers(display, frames) => frames.around(@style.write(display))
   }
-}
-
-fn Formatter.starts_with_listed_minus(self, input: Int) -> Bool {
-  @framing?.listed_minus is some(minus) and @label(input).starts_with(minus.sign)
-}
-
-// A minus sign can't be read inside a bound, so that of "-5 eggs+" is a direction, if it's listed.
-fn Formatter.meaning(self, input: Int) -> Output {
-  output = @output(input)
-  if output is :numbers(display, frame)
-      and frame == Frame { means: :at_least }
-      and @starts_with_listed_minus(input) {
-    return :numbers(Display { ..display, is_negative: false }, Frame { ..frame, side: :negative })
-  }
-
-  output
 }
 
 fn Formatter.scheme(self, rules: Rules) -> Scheme {
@@ -258,9 +262,7 @@ fn Formatter.scheme(self, rules: Rules) -> Scheme {
   if @framing is some(framing) {
     Accuracy { max_error, max_relative_error, .. } = rules.bound_limits.accuracy()
     scheme.directions = framing.sides().map(direction_for)
-    if framing.listed_minus is some(minus) {
-      scheme.directions.insert(0, Direction { before: minus.sign, side: :negative })
-    }
+    if framing.listed_minus is some(minus) { scheme.directions.insert(0, minus_direction(minus)) }
 
     scheme.qualifiers = Relation.all.map(means => {
       if means is :about { return qualifier_for(means) }
@@ -280,12 +282,12 @@ fn Formatter.scheme(self, rules: Rules) -> Scheme {
 
 fn distance(a: i128, b: i128) -> i128 { max(a - b, b - a) }
 
-fn Frame.signed(self, amount: i128) -> i128 {
-  if @side == :negative { -amount } else { amount }
+fn Frames.signed(self, amount: i128) -> i128 {
+  if @direction?.side == :negative { -amount } else { amount }
 }
 
-fn Frame.refuses(self, display: Display) -> Bool {
-  display.is_negative and (@side is not none or @is_bound())
+fn Frames.refuses(self, display: Display) -> Bool {
+  display.is_negative and (@direction is not none or @is_bound())
 }
 
 // Where the label stands for backward steps, in quarters of a thousandth.
@@ -293,10 +295,17 @@ fn Output.place(self, ladder: Ladder) -> i128? {
   match self {
     :garbage => none
     :phrase(phrase) => i128(phrase.amount) * 4000
-    :numbers(display, frame) if frame.refuses(display) => none
-    :numbers(display, frame) => {
-      just = if frame.means == :less_than { -1 } else if frame.means == :more_than { 1 } else { 0 }
-      frame.signed(display.thousandths(ladder) * 4 + just)
+    :numbers(display, frames) if frames.refuses(display) => none
+    :numbers(display, frames) => {
+      just = if frames.means == :less_than {
+        -1
+      } else if frames.means == :more_than {
+        1
+      } else {
+        0
+      }
+
+      frames.signed(display.thousandths(ladder) * 4 + just)
     }
   }
 }
@@ -440,13 +449,13 @@ fn untidy_faults(ladder: Ladder, style: Style, rules: Rules, display: Display) -
   Untidy.all.filter(kind => kinds.has(kind)).map(kind => Fault.untidy(kind))
 }
 
-fn Frame.points_away(self, listed: [Side], inside: i128, input: Int) -> Bool {
+fn points_away(side: Side?, listed: [Side], inside: i128, input: Int) -> Bool {
   if input == 0 { return false }
   own_side: Side = if input > 0 { :positive } else { :negative }
-  if @side is none { listed.has(own_side) and inside != 0 } else { @side != own_side }
+  if side is none { listed.has(own_side) and inside != 0 } else { side != own_side }
 }
 
-fn Frame.is_true_of(self, inside: i128, input: Int) -> Bool {
+fn Frames.is_true_of(self, inside: i128, input: Int) -> Bool {
   truth = @signed(i128(input) * 1000)
   match @means else return true {
     :at_least => truth >= inside
@@ -460,19 +469,16 @@ fn Frame.is_true_of(self, inside: i128, input: Int) -> Bool {
 fn frame_faults(
   formatter: Formatter,
   display: Display,
-  frame: Frame,
+  frames: Frames,
   inputs: [Int],
 ) -> List<Fault> {
   framing = formatter.framing else return []
-  var listed = framing.sides(), pointing = frame
+  var listed = framing.sides()
   if framing.listed_minus is not none { listed.push(:negative) }
-  if display.is_negative and framing.listed_minus == formatter.style.minus {
-    pointing.side = :negative
-  }
-
+  side: Side? = if formatter.has_listed_minus(display) { :negative } else { frames.direction?.side }
   inside = display.thousandths(formatter.ladder)
-  misdirected = inputs.first_where(input => pointing.points_away(listed, inside, input))
-  outside = inputs.first_where(input => not frame.is_true_of(inside, input))
+  misdirected = inputs.first_where(input => points_away(side, listed, inside, input))
+  outside = inputs.first_where(input => not frames.is_true_of(inside, input))
 
   var faults = List<Fault>()
   if misdirected is some(input) { faults.push(:wrong_direction(input)) }
@@ -484,16 +490,16 @@ fn accuracy_faults(
   ladder: Ladder,
   rules: Rules,
   display: Display,
-  frame: Frame,
+  frames: Frames,
   inputs: [Int],
 ) -> List<Fault> {
-  promise = if frame.is_bound() {
+  promise = if frames.is_bound() {
     Promise { ..rules.bound_limits, rounding: none }
   } else {
     rules.units[display.fields[0].rank]?.promise else rules.promise
   }
 
-  shown = frame.signed(display.thousandths(ladder))
+  shown = frames.signed(display.thousandths(ladder))
   misled = inputs.first_where(input => {
     not promise.has_right_digits(ladder, display.fields, shown, input)
       and not promise.is_carry(ladder, rules, display.fields, shown, input)
@@ -510,24 +516,24 @@ fn accuracy_faults(
 fn own_faults(formatter: Formatter, rules: Rules, run: Run) -> List<Fault> {
   // The inside of the run is tried too, to show that the package loses nothing by leaving it out.
   inputs = [run.first, run.last] + List.filled_by(run.last - run.first, at => run.first + at)
-  match formatter.meaning(run.first) {
+  match formatter.output(run.first) {
     :garbage => [:unreadable(:no_number)]
     :phrase(phrase) => {
       furthest_under = inputs.filter(input => input < phrase.from).min()
       furthest_over = inputs.filter(input => input > phrase.to).max()
       if (furthest_under else furthest_over) is some(input) { [:inaccurate(input)] } else { [] }
     }
-    :numbers(display, frame) if frame.refuses(display) => [:unreadable(:minus_inside)]
-    :numbers(display, frame) => wording_faults(formatter.ladder, rules, display)
+    :numbers(display, frames) if frames.refuses(display) => [:unreadable(:minus_inside)]
+    :numbers(display, frames) => wording_faults(formatter.ladder, rules, display)
       + untidy_faults(formatter.ladder, formatter.style, rules, display)
-      + frame_faults(formatter, display, frame, inputs)
-      + accuracy_faults(formatter.ladder, rules, display, frame, inputs)
+      + frame_faults(formatter, display, frames, inputs)
+      + accuracy_faults(formatter.ladder, rules, display, frames, inputs)
   }
 }
 
 fn model_findings(formatter: Formatter, rules: Rules, runs: [Run]) -> List<Finding> {
   first = formatter.first_input()
-  amounts = List.filled_by(width + 1, at => formatter.meaning(first + at).place(formatter.ladder))
+  amounts = List.filled_by(width + 1, at => formatter.output(first + at).place(formatter.ladder))
 
   var findings = List<Finding>()
   for run in runs {
