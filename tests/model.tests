@@ -561,7 +561,28 @@ fn highest_above_last(amounts: [i128?]) -> Size? {
   highest
 }
 
-fn expect_agreement(formatter: Formatter, rules: Rules) {
+// What a formatter and its rules may use, beyond plain labels.
+type Feature = frames | listed_minus | significant_digits
+
+// Drops whatever was drawn for a feature that isn't listed.
+fn with_only(features: [Feature], take formatter: Formatter, rules: Rules) -> (Formatter, Rules) {
+  var kept = formatter
+  if not features.has(:frames) { kept.framing = none }
+  if not features.has(:listed_minus) and edit kept.framing is some(framing) {
+    framing.listed_minus = none
+  }
+
+  if features.has(:significant_digits) {
+    return (kept, rules.with_digits(rules.promise.significant))
+  }
+
+  kept.significant = none
+  (kept, rules.with_digits(none))
+}
+
+fn expect_agreement(features: [Feature], drawn_formatter: Formatter, drawn_rules: Rules) {
+  (formatter, rules) = with_only(features, drawn_formatter, drawn_rules)
+
   // Bisecting has to find everything by itself, unless some label comes back.
   runs = model_runs(formatter)
   has_repeat = Set.of(runs.map(run => run.label)).size < runs.size
@@ -574,60 +595,48 @@ fn expect_agreement(formatter: Formatter, rules: Rules) {
   expect report.findings == model_findings(formatter, rules, runs)
 }
 
-test "a check agrees with trying every input" (formatter: Formatter, rules: Rules) {
-  expect_agreement(
-    Formatter { ..formatter, significant: none, framing: none },
-    rules.with_digits(none),
-  )
+test "plain labels get the model's report" (formatter: Formatter, rules: Rules) {
+  expect_agreement([], formatter, rules)
 }
 
-test "so does a check of labels that have directions and qualifiers" (
+test "labels with directions and qualifiers get the model's report" (
   formatter: Formatter,
   framing: Framing,
   rules: Rules,
 ) {
-  expect_agreement(
-    Formatter {
-      ..formatter,
-      significant: none,
-      framing: Framing { ..framing, listed_minus: none },
-    },
-    rules.with_digits(none),
-  )
+  expect_agreement([:frames], Formatter { ..formatter, framing }, rules)
 }
 
-test "so does a check whose scheme lists a minus sign as a direction" (
+test "labels whose scheme lists a minus sign as a direction get the model's report" (
   formatter: Formatter,
   framing: Framing,
   listed_minus: Minus,
   rules: Rules,
 ) {
   signed = Framing { ..framing, listed_minus, pointing: each(framing.pointing, :by_minus_sign) }
-  expect_agreement(
-    Formatter { ..formatter, framing: signed },
-    rules.with_digits(rules.promise.significant),
-  )
+  expect_agreement(Feature.all, Formatter { ..formatter, framing: signed }, rules)
 }
 
-test "so does a check that's promised significant digits" (
+test "labels that are promised significant digits get the model's report" (
   formatter: Formatter,
   rules: Rules,
   count: Count,
 ) {
-  expect_agreement(formatter, rules.with_digits(count))
+  expect_agreement(Feature.all, formatter, rules.with_digits(count))
 
   // Most labels of this one are right, or nearly.
   careful = Formatter { ..formatter, layout: :one_part, significant: count, wraps_at: none }
-  expect_agreement(careful, rules.with_digits(count))
+  expect_agreement(Feature.all, careful, rules.with_digits(count))
 }
 
-test "so does a check around the point where a unit takes over" (
+test "labels around the point where a unit takes over get the model's report" (
   formatter: Formatter,
   rules: Rules,
 ) {
   window = Window.around_halves(each(-2, 2), each(1, 2))
   expect_agreement(
+    Feature.all,
     Formatter { ..formatter, window, layout: :one_part, wraps_at: none },
-    rules.with_digits(rules.promise.significant),
+    rules,
   )
 }
