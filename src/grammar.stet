@@ -4,7 +4,7 @@
 import big { power }
 import ./framing { Direction, Qualifier, between }
 import ./reading { Part, Reading, read_bare }
-import ./schemes { Scheme, gaps }
+import ./schemes { Scheme }
 import ./units { Numeral }
 
 // The reading has the first direction that fits the label, where having none comes before any.

@@ -70,6 +70,8 @@ pub fn read_label(scheme: Scheme, label: Str) -> Reading fails Unreadable {
   claim if succeeds { grammar.is_first_reading(scheme, result, label) }
   claim if fails { grammar.has_no_reading(scheme, label) }
 
+  // A try that succeeds returns from this function. One that fails never reaches its `return`, and
+  // the `catch` makes its reason the value of the block.
   var reason = { return read_qualified(scheme, label, none) } catch why { why }
   for direction in scheme.directions {
     inside = between(direction.before, direction.after, label) else continue
@@ -88,6 +90,7 @@ fn read_qualified(scheme: Scheme, text: Str, direction: Direction?) -> Reading f
 
   claim if succeeds { grammar.has_first_qualifier(scheme, result, text) }
 
+  // As in read_label, each try either returns its reading or leaves its reason.
   var reason = { return read_inside(scheme, text, direction, none) } catch why { why }
   for qualifier in scheme.qualifiers {
     inside = between(qualifier.before, qualifier.after, text) else continue
