@@ -26,17 +26,9 @@ None.
     and never hides another fault.
 
 ## Other rules
-- Misleading precision means digits that the input doesn't bear out, such as "1.0 MB" for 1,900,000.
-  Needless digits that are right, as in "5.00 B", pass. Under significant digits, or a rounding to
-  one or more trimmed decimals, any beyond those promised have to be zeros.
 - With months of 30 days and years of 365, "12 months" is a late rollover only if the unit has a
   limit of 12 or less.
-- A tie may round either way under `:nearest`.
-- Under `:either_way`, a label may carry if rounding up would be late, even if rounding down wouldn't.
-- A carry's zeros are borne out if the input rounds to them at the last digit shown, however many
-  trimmed decimals are promised.
 - The English singular follows only a plain 1, so "1.0 hours" is right and "1.0 hour" is wrong.
-- A label with several parts is as precise as its last, so "1h" may stand for more inputs than "1h 0m".
 - A later part must be less than one of the unit before it, whatever its own limit is.
 - A leading zero part, as in "0h 5m" or "0:05", is padding and not an early rollover.
 - The largest unit never rolls over unless it has a limit, and the smallest is never early.
@@ -61,6 +53,5 @@ None.
   does.
 - If a label can't be read in any way, the reason is that of the last try whose texts matched.
 - Asking for significant digits outside 1 to 20 breaks the `where` of `SignificantDigits`.
-- A scheme's own accuracy can get it refused, even if every unit has another.
 - A label that points the negative way by its minus sign does so even if it reads as zero, so "-0K"
   for 5 has a wrong direction, as "0 minutes ago" has.
