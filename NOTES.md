@@ -45,7 +45,6 @@ None.
 - Any number in a label can be a zero group, even a field that needs its zeros, as in "1:0,345".
 - A summary counts the three kinds of untidy label as one sort of fault, and each label once.
 - A label that comes back has a run for each stretch, and a summary counts it each time.
-- A message shows control characters and direction marks as escapes, such as `\u{d}`.
 - Only a bound takes limits on the error. Giving one to "about" breaks the `where` of `Qualifier`.
 - A bound's error is how far the input is from what the label reads as, on either side, so a false
   bound may be inaccurate too.
