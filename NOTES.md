@@ -26,8 +26,6 @@ None.
     and never hides another fault.
 
 ## Other rules
-- With months of 30 days and years of 365, "12 months" is a late rollover only if the unit has a
-  limit of 12 or less.
 - The English singular follows only a plain 1, so "1.0 hours" is right and "1.0 hour" is wrong.
 - A later part must be less than one of the unit before it, whatever its own limit is.
 - A leading zero part, as in "0h 5m" or "0:05", is padding and not an early rollover.
@@ -41,16 +39,11 @@ None.
 - A decimal or group mark between digits is part of the number, even if it's also a separator.
 - In a scheme with a clock, any label that has a colon and isn't a phrase is read as a clock. A colon
   in its direction or qualifier doesn't count.
-- A field's width comes from the sizes of the units, whatever their limits are.
 - Any number in a label can be a zero group, even a field that needs its zeros, as in "1:0,345".
 - A summary counts the three kinds of untidy label as one sort of fault, and each label once.
 - A label that comes back has a run for each stretch, and a summary counts it each time.
-- Only a bound takes limits on the error. Giving one to "about" breaks the `where` of `Qualifier`.
+- Giving "about" a limit on the error, or asking for significant digits outside 1 to 20, breaks a
+  type's `where`, and isn't a `BadScheme`.
 - A bound's error is how far the input is from what the label reads as, on either side, so a false
   bound may be inaccurate too.
-- A phrase can't be read inside a direction or a qualifier even if it looks like a number, as "1 day"
-  does.
 - If a label can't be read in any way, the reason is that of the last try whose texts matched.
-- Asking for significant digits outside 1 to 20 breaks the `where` of `SignificantDigits`.
-- A label that points the negative way by its minus sign does so even if it reads as zero, so "-0K"
-  for 5 has a wrong direction, as "0 minutes ago" has.
